@@ -1,0 +1,103 @@
+// Reads the planner's wire list, a CSV file with a row for each wire.
+import csv
+import ./lengths { Millimetres }
+
+pub type Route = List<Text> where it.size > 0
+
+pub data End { connector: Text, allowance: Millimetres }
+
+pub data Wire {
+  name: Text,
+  gauge: Text,
+  route: Route,
+  from: End,
+  to: End,
+  loops: List<Millimetres> = [],
+}
+
+pub data BadWireList { line: Int, reason: Text }
+
+// Even `loops` is required, so that a misspelled heading can't leave every wire short.
+const columns: List<Text> = [
+  "wire", "gauge", "route", "from", "from_allowance", "to", "to_allowance", "loops",
+]
+
+pub fn parse(text: Str) -> List<Wire> {
+  read_rows(text) catch csv.ParseError(e) {
+    fail BadWireList { line: e.line, reason: "{e.kind.message()}" }
+  }
+}
+
+fn read_rows(text: Str) -> List<Wire> {
+  var rows = csv.named_reader(text, ',')
+  rows.rename_columns(name => name.trim().lower_ascii())
+  if columns.first_where(column => not rows.names.has(column)) is some(missing) {
+    fail BadWireList { line: 1, reason: "there's no column named {missing}" }
+  }
+
+  var wires = List<Wire>(), first_lines = Map<Text, Int>()
+  while rows.next() {
+    // A spreadsheet saves a blank row as a line of commas.
+    if rows.row.all(cell => cell.is_blank()) { continue }
+
+    wire = read_wire(rows)
+    if first_lines.get(wire.name) is some(line) {
+      fail mistake(rows, "wire {wire.name} is already on line {line}")
+    }
+
+    first_lines[wire.name] = rows.line
+    wires.push(wire)
+  }
+
+  wires
+}
+
+fn read_wire(row: csv.Reader) -> Wire {
+  Wire {
+    name: filled_cell(row, "wire"),
+    gauge: filled_cell(row, "gauge"),
+    route: read_route(row),
+    from: read_end(row, "from", "from_allowance"),
+    to: read_end(row, "to", "to_allowance"),
+    loops: read_loops(row),
+  }
+}
+
+fn read_route(row: csv.Reader) -> Route {
+  nodes: List<Text> = cell(row, "route").words().map(node => copy node)
+  Route.of(nodes) else fail mistake(row, "route is empty")
+}
+
+fn read_end(row: csv.Reader, connector_column: Str, allowance_column: Str) -> End {
+  connector = filled_cell(row, connector_column)
+  allowance = parse_length(filled_cell(row, allowance_column))
+    else fail mistake(row, "{allowance_column} must be whole millimetres, such as 25")
+  End { connector, allowance }
+}
+
+// Loops are joined by + and not by spaces, so that 1 200 can't be read as 201 mm.
+fn read_loops(row: csv.Reader) -> List<Millimetres> {
+  text = cell(row, "loops")
+  if text.is_empty() { return [] }
+
+  text.split('+').map(length => {
+    parse_length(length.trim())
+      else fail mistake(row, "loops must be whole millimetres, such as 100 or 100+50")
+  })
+}
+
+fn parse_length(text: Str) -> Millimetres? { Millimetres.of(try text.parse_digits(10)) }
+
+fn filled_cell(row: csv.Reader, column: Str) -> Text {
+  text = cell(row, column)
+  if text.is_empty() { fail mistake(row, "{column} is empty") }
+  text
+}
+
+fn cell(row: csv.Reader, column: Str) -> Text {
+  (row.get(column) else panic("the heading has every column")).trim()
+}
+
+fn mistake(row: csv.Reader, take reason: Text) -> BadWireList {
+  BadWireList { line: row.line, reason }
+}

@@ -1,0 +1,70 @@
+const heading = "wire,gauge,route,from,from_allowance,to,to_allowance,loops\n"
+
+// Returns what's wrong with a wire list.
+fn complaint(text: Str) -> Text {
+  _ = parse(text) catch e { return "{e.line}: {e.reason}" }
+  "nothing"
+}
+
+const first_wire = Wire {
+  name: "W1",
+  gauge: "20 AWG",
+  route: ["A", "B", "C"],
+  from: End { connector: "J1", allowance: 25 },
+  to: End { connector: "J2", allowance: 0 },
+  loops: [100, 50],
+}
+
+test "a row becomes a wire" {
+  expect parse(heading + "W1,20 AWG,A B C,J1,25,J2,0,100+50\n") == [first_wire]
+  expect parse(heading + "W1,20 AWG,A B C,J1,25,J2,0,") == [Wire { ..first_wire, loops: [] }]
+  expect parse(heading).is_empty()
+}
+
+test "a spreadsheet's export is read" {
+  text = "\u{feff}Loops, Wire,Colour,Gauge,Route,From,From_Allowance,To,To_Allowance\r\n"
+    + ",,,,,,,,\r\n"
+    + "100 + 50, W1 ,red,20 AWG,\"A  B\nC\",J1, 25,J2,0\r\n"
+  expect parse(text) == [first_wire]
+}
+
+test "every column is required" {
+  expect complaint("") == "1: there's no column named wire"
+  expect complaint(heading.replace("loops", "loop")) == "1: there's no column named loops"
+}
+
+test "a column can't be given twice" {
+  expect parse(heading.replace("loops", "loops,Loops")) fails BadWireList { line: 1, .. }
+}
+
+test "only the loops may be empty" {
+  expect complaint(heading + ",20,A B,J1,1,J2,1,") == "2: wire is empty"
+  expect complaint(heading + "W1,,A B,J1,1,J2,1,") == "2: gauge is empty"
+  expect complaint(heading + "W1,20, ,J1,1,J2,1,") == "2: route is empty"
+  expect complaint(heading + "W1,20,A B,,1,J2,1,") == "2: from is empty"
+  expect complaint(heading + "W1,20,A B,J1,1,J2,,") == "2: to_allowance is empty"
+}
+
+test "a length is never guessed" {
+  length = each("-5", "+5", "2.5", "1.000", "1 200", "5+", "5mm", "9223372036854775808")
+  expect complaint(heading + "W1,20,A B,J1,{length},J2,1,")
+    == "2: from_allowance must be whole millimetres, such as 25"
+  expect complaint(heading + "W1,20,A B,J1,1,J2,1,{length}")
+    == "2: loops must be whole millimetres, such as 100 or 100+50"
+}
+
+test "a row has one cell for each column" {
+  row = each("W1,20,A B,J1,1,J2,1", "W1,20,A B,J1,1,J2,1,1,200")
+  expect parse(heading + row) fails BadWireList { line: 2, .. }
+}
+
+test "two wires can't share a name" {
+  expect complaint(heading + "W1,20,A B,J1,1,J2,1,\n\nW1,22,B C,J2,1,J3,1,\n")
+    == "4: wire W1 is already on line 2"
+}
+
+test "a damaged list is read or refused, without a panic" (position: u16, byte: u8) {
+  var bytes = copy (heading + "W1,20,\"A B\",J1,25,J2,0,100+50\n").bytes
+  bytes[Int(position) % bytes.size] = byte
+  _ = complaint(bytes.utf8_lossy())
+}
