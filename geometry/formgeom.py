@@ -1,0 +1,107 @@
+"""The shop's formboard geometry.
+
+A layout file has one statement on each line, in any order:
+
+    # A comment has a line to itself.
+    node NAME X Y       a peg or a branch point, at whole millimetres from the board's origin
+    segment NAME NAME   a straight run between two nodes, which a wire can follow either way
+
+Load the file once, and then ask the Formboard as often as you like:
+
+    with open("board.txt", "rb") as file:
+        board = formgeom.load(file)
+    board.segment_length("J1", "B1")
+"""
+
+import codecs
+import math
+import re
+
+
+class LayoutError(Exception):
+    """A mistake on one line of a layout file."""
+
+    def __init__(self, line, reason):
+        super().__init__("line %d: %s" % (line, reason))
+        self.line = line
+        self.reason = reason
+
+
+class Formboard:
+    """The nodes and segments of one board."""
+
+    def __init__(self):
+        self._positions = {}
+        self._lengths = {}
+
+    def add_node(self, name, x, y):
+        if name in self._positions:
+            raise ValueError("node %s is already on the board" % name)
+        self._positions[name] = (x, y)
+
+    def add_segment(self, start, end):
+        for name in (start, end):
+            if name not in self._positions:
+                raise ValueError("node %s isn't on the board" % name)
+        if self._positions[start] == self._positions[end]:
+            raise ValueError("the segment from %s to %s has no length" % (start, end))
+        self._lengths[_either_way(start, end)] = _distance(self._positions[start], self._positions[end])
+
+    def has_node(self, name):
+        return name in self._positions
+
+    def segment_length(self, start, end):
+        """Returns the length in whole millimetres, or None if no segment joins the two nodes."""
+        return self._lengths.get(_either_way(start, end))
+
+
+def load(file):
+    """Reads a layout from a file that's open in binary mode. Raises LayoutError for a mistake."""
+    board = Formboard()
+    segments = []
+    for number, line in enumerate(file.read().removeprefix(codecs.BOM_UTF8).splitlines(), 1):
+        try:
+            words = _words(line)
+            if len(words) == 4 and words[0] == "node":
+                board.add_node(words[1], _coordinate(words[2]), _coordinate(words[3]))
+            elif len(words) == 3 and words[0] == "segment":
+                segments.append((number, words[1], words[2]))
+            elif words:
+                raise ValueError("expected node NAME X Y, or segment NAME NAME")
+        except ValueError as error:
+            raise LayoutError(number, str(error)) from None
+
+    # Segments are added last, since one may be listed before its nodes.
+    for number, start, end in segments:
+        try:
+            board.add_segment(start, end)
+        except ValueError as error:
+            raise LayoutError(number, str(error)) from None
+    return board
+
+
+def _words(line):
+    if line.lstrip().startswith(b"#"):
+        return []
+    try:
+        return [word.decode("utf-8") for word in line.split()]
+    except UnicodeDecodeError:
+        raise ValueError("the line isn't UTF-8") from None
+
+
+def _coordinate(word):
+    # With 18 digits, every segment's length fits in a caller's 64-bit integer.
+    if not re.fullmatch(r"-?[0-9]{1,18}", word):
+        raise ValueError("a coordinate must be whole millimetres, of at most 18 digits")
+    return int(word)
+
+
+def _either_way(start, end):
+    return (start, end) if start <= end else (end, start)
+
+
+def _distance(a, b):
+    """Rounds up, so that no wire comes out short. A float's square root could lose a fraction."""
+    square = (a[0] - b[0]) ** 2 + (a[1] - b[1]) ** 2
+    root = math.isqrt(square)
+    return root if root * root == square else root + 1

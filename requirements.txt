@@ -1,0 +1,1 @@
+# files: geometry/formgeom.py

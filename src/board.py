@@ -1,0 +1,32 @@
+"""Answers the port in board.stet, by asking the shop's geometry module."""
+
+import io
+from itertools import pairwise
+
+import formgeom
+from stet import BadLayout, Survey
+
+
+class Board:
+    def __init__(self, layout):
+        self._layout = layout
+        self._formboard = None
+
+    @staticmethod
+    def open(layout):
+        return Board(layout)
+
+    def load(self):
+        if self._formboard is not None:
+            return
+        try:
+            self._formboard = formgeom.load(io.BytesIO(self._layout))
+        except formgeom.LayoutError as error:
+            raise BadLayout(error.line, error.reason) from None
+
+    def survey(self, route):
+        self.load()
+        return Survey(
+            on_board=[self._formboard.has_node(node) for node in route],
+            segments=[self._formboard.segment_length(start, end) for start, end in pairwise(route)],
+        )

@@ -1,0 +1,29 @@
+// The formboard, which the shop's Python module holds in memory. board.py answers the port.
+
+pub foreign type Board
+
+pub data BadLayout { line: Int, reason: Text }
+
+// What the board says about one route.
+pub data Survey {
+  // Whether each of the route's nodes is on the board.
+  on_board: List<Bool>,
+  // The millimetres from each node to the next, or none where no segment joins them.
+  segments: List<Int?>,
+}
+
+pub port Geometry {
+  // Hands over the contents of a layout file, which is loaded when it's first needed.
+  Board.open(layout: [u8]) -> Board
+
+  // Loads the layout now, to find any mistake in it.
+  Board.load(self) readonly fails BadLayout
+
+  Board.survey(self, route: [Text]) readonly -> Survey fails BadLayout
+    guarded claim if succeeds {
+      result.on_board.size == route.size and result.segments.size == route.size - 1
+    }
+    guarded claim if succeeds {
+      result.segments.all(segment => segment is not some(length) or length > 0)
+    }
+}

@@ -1,0 +1,73 @@
+// These tests call the real Python module.
+
+const layout = """
+  # A segment may come before its nodes.
+  segment A B
+  node A 0 0
+  node B 300 400
+
+  node C 301 401
+  node island -5 -5
+  segment C B
+  """
+
+fn segments(text: Str, route: [Text]) -> List<Int?> { Board.open(text).survey(route).segments }
+
+// Returns what's wrong with a layout.
+fn complaint(text: [u8]) -> Text {
+  Board.open(text).load() catch e { return "{e.line}: {e.reason}" }
+  "nothing"
+}
+
+test "a segment has the same length either way, rounded up to a millimetre" {
+  expect segments(layout, ["A", "B", "C", "B", "A"]) == [500, 2, 2, 500]
+}
+
+test "a survey shows unknown nodes and missing segments" {
+  expect Board.open(layout).survey(["island", "A", "A", "B", "b"])
+    == Survey { on_board: [true, true, true, true, false], segments: [none, none, 500, none] }
+}
+
+test "a segment's length is the least whole number that reaches" (x: i32, y: i32) {
+  if x == 0 and y == 0 { return }
+  [some(length)] = segments("node A 0 0\nnode B {x} {y}\nsegment A B", ["A", "B"])
+    else panic("the segment is there")
+  square = i128(x) * i128(x) + i128(y) * i128(y)
+  expect i128(length - 1) * i128(length - 1) < square <= i128(length) * i128(length)
+}
+
+test "a fraction that a float would lose is still rounded up" {
+  expect segments("node A 0 0\nnode B 1000000000 1\nsegment A B", ["A", "B"]) == [1_000_000_001]
+}
+
+test "the longest segment fits" {
+  far = "9".repeat(18)
+  expect segments("node A -{far} -{far}\nnode B {far} {far}\nsegment A B", ["A", "B"])
+    == [2_828_427_124_746_190_095]
+}
+
+test "a layout from a Windows editor is read" {
+  expect segments("\u{feff}node Ä 0 0\r\nnode\tB#1 0 7\r\nsegment Ä B#1\r\n", ["Ä", "B#1"]) == [7]
+}
+
+test "a mistake in the layout is reported with its line" {
+  expect complaint("node A 0 0\n\npeg B 1 1") == "3: expected node NAME X Y, or segment NAME NAME"
+  expect complaint("segment A B 450") == "1: expected node NAME X Y, or segment NAME NAME"
+  expect complaint("node A 0 0\nnode A 1 1") == "2: node A is already on the board"
+  expect complaint("segment A B\nnode A 0 0") == "1: node B isn't on the board"
+  expect complaint("node A 1 1\nnode B 1 1\nsegment A B")
+    == "3: the segment from A to B has no length"
+  expect complaint(concat(["node ", [0xff], " 0 0"])) == "1: the line isn't UTF-8"
+}
+
+test "a coordinate is never guessed" {
+  coordinate = each("1.5", "1_0", "1e3", "٣", "nan", "1000000000000000000")
+  expect complaint("node A 0 {coordinate}")
+    == "1: a coordinate must be whole millimetres, of at most 18 digits"
+}
+
+test "a damaged layout is loaded or refused, without a crash" (position: u16, byte: u8) {
+  var bytes = copy layout.bytes
+  bytes[Int(position) % bytes.size] = byte
+  _ = complaint(bytes)
+}
