@@ -1,0 +1,58 @@
+// Decides what becomes of one wire, from what the board says about its route.
+import ./board { Survey }
+import ./lengths { Millimetres, cut_length, longest_cut }
+import ./wires { Wire }
+
+pub type Outcome = cut(Millimetres) | refused(Refusal)
+pub type Refusal = unknown_node(Text) | no_segment(Text, Text) | too_long
+
+spec fn is_on_board(survey: Survey) -> Bool {
+  survey.on_board.all(found => found) and survey.segments.all(segment => segment is not none)
+}
+
+spec fn raw_length(wire: Wire, survey: Survey) -> Int {
+  survey.segments.sum(segment => segment else 0)
+    + wire.from.allowance
+    + wire.to.allowance
+    + wire.loops.sum()
+}
+
+pub fn decide(wire: Wire, survey: Survey) -> Outcome {
+  require survey.on_board.size == wire.route.size, survey.segments.size == wire.route.size - 1
+  require survey.segments.all(segment => segment is not some(length) or length > 0)
+
+  // A wire gets a length just when its whole route is on the board.
+  claim (result is :cut(_)) == (is_on_board(survey) and raw_length(wire, survey) <= longest_cut)
+
+  // That length is the smallest multiple of 5 mm at or above the raw length.
+  claim if result is :cut(length) {
+    length % 5 == 0 and length - 5 < raw_length(wire, survey) <= length
+  }
+
+  // The allowances and loops never eat into the wire that the route itself needs.
+  claim if result is :cut(length) { length >= survey.segments.sum(segment => segment else 0) }
+
+  // A refusal names a real fault.
+  claim if result is :refused(:unknown_node(node)) {
+    any at in 0..wire.route.size { wire.route[at] == node and not survey.on_board[at] }
+  }
+
+  claim if result is :refused(:no_segment(start, end)) {
+    any at in 0..survey.segments.size {
+      wire.route[at] == start and wire.route[at + 1] == end and survey.segments[at] is none
+    }
+  }
+
+  claim if result is :refused(:too_long) { raw_length(wire, survey) > longest_cut }
+
+  if survey.on_board.find(false) is some(at) { return :refused(:unknown_node(wire.route[at])) }
+
+  var parts: List<Millimetres> = [wire.from.allowance, wire.to.allowance]
+  for at, segment in survey.segments {
+    length = segment else return :refused(:no_segment(wire.route[at], wire.route[at + 1]))
+    parts.push(length)
+  }
+
+  parts.extend(wire.loops)
+  if cut_length(parts) is some(length) { :cut(length) } else { :refused(:too_long) }
+}

@@ -1,0 +1,37 @@
+import ./wires { End }
+
+const wire = Wire {
+  name: "W1",
+  gauge: "20",
+  route: ["A", "B", "C"],
+  from: End { connector: "J1", allowance: 21 },
+  to: End { connector: "J2", allowance: 32 },
+  loops: [100, 51],
+}
+
+fn on_known_nodes(segments: List<Int?>) -> Survey {
+  Survey { on_board: List.filled(segments.size + 1, true), segments }
+}
+
+test "segments, allowances and loops are added, and then rounded up" {
+  expect decide(wire, on_known_nodes([500, 1])) == :cut(705)
+  expect decide(wire, on_known_nodes([500, 2])) == :cut(710)
+}
+
+test "a route of one node is a jumper" {
+  expect decide(Wire { ..wire, route: ["A"] }, on_known_nodes([])) == :cut(205)
+}
+
+test "the first pair of nodes that no segment joins is named" {
+  expect decide(wire, on_known_nodes([500, none])) == :refused(:no_segment("B", "C"))
+  expect decide(wire, on_known_nodes([none, none])) == :refused(:no_segment("A", "B"))
+}
+
+test "an unknown node is named before a missing segment" {
+  survey = Survey { on_board: [true, true, false], segments: [none, none] }
+  expect decide(wire, survey) == :refused(:unknown_node("C"))
+}
+
+test "a length that's too large to hold is refused" {
+  expect decide(wire, on_known_nodes([Int.max_value(), 1])) == :refused(:too_long)
+}
