@@ -1,0 +1,88 @@
+// The cut list: the wires to cut, grouped by gauge, and then the wires that were refused.
+import printf
+import unicode
+import ./lengths { Millimetres }
+import ./outcomes { Outcome, Refusal }
+import ./wires { Wire }
+
+pub data Entry { wire: Wire, outcome: Outcome }
+
+pub data Cut { wire: Wire, length: Millimetres }
+pub data Refused { wire: Wire, reason: Refusal }
+
+pub type CutList { by_gauge: Map<Text, List<Cut>>, pub readonly refused: List<Refused> }
+
+pub fn CutList.new(entries: [Entry]) -> CutList {
+  // No wire is left off the list.
+  claim every entry in entries {
+    match entry.outcome {
+      :cut(length) => result.by_gauge.get(entry.wire.gauge) is some(group)
+        and group.has(Cut { wire: entry.wire, length })
+      :refused(reason) => result.refused.has(Refused { wire: entry.wire, reason })
+    }
+  }
+
+  // Nothing is added, repeated or put under another gauge.
+  claim every gauge, group in result.by_gauge {
+    group == entries.filter_map(as_cut).filter(cut => cut.wire.gauge == gauge)
+  }
+
+  claim result.refused == entries.filter_map(as_refused)
+
+  // Only a wire that was given a length is listed with one, and only a refused one as refused.
+  claim every _, group in result.by_gauge {
+    every cut in group {
+      entries.has(Entry { wire: cut.wire, outcome: :cut(cut.length) })
+    }
+  }
+
+  claim every refused in result.refused {
+    entries.has(Entry { wire: refused.wire, outcome: :refused(refused.reason) })
+  }
+
+  CutList {
+    by_gauge: entries.filter_map(as_cut).group_by(cut => cut.wire.gauge),
+    refused: entries.filter_map(as_refused),
+  }
+}
+
+fn as_cut(entry: Entry) -> Cut? {
+  if entry.outcome is :cut(length) { Cut { wire: entry.wire, length } } else { none }
+}
+
+fn as_refused(entry: Entry) -> Refused? {
+  if entry.outcome is :refused(reason) { Refused { wire: entry.wire, reason } } else { none }
+}
+
+pub fn CutList.text(self) -> Text {
+  var sections = @by_gauge.map((gauge, cuts) => gauge_section(gauge, cuts))
+  if not @refused.is_empty() { sections.push(refused_section(@refused)) }
+  sections.join("\n")
+}
+
+fn gauge_section(gauge: Str, cuts: [Cut]) -> Text {
+  var rows: List<List<Text>> = [["Wire", "Cut mm", "From", "To"]]
+  for cut in cuts {
+    rows.push([cut.wire.name, "{cut.length}", cut.wire.from.connector, cut.wire.to.connector])
+  }
+
+  heading("Gauge {gauge}", cuts.size) + unicode.format_table(rows, [:left, :right])
+}
+
+fn refused_section(wires: [Refused]) -> Text {
+  var rows = List<List<Text>>()
+  for refused in wires { rows.push([refused.wire.name, explain(refused.reason)]) }
+  heading("Refused", wires.size) + unicode.format_table(rows, [])
+}
+
+fn heading(title: Str, count: Int) -> Text {
+  "{printf.replace_control_chars(title)}: {count.with_noun("wire", "wires")}\n"
+}
+
+fn explain(refusal: Refusal) -> Text {
+  match refusal {
+    :unknown_node(node) => "node {node} isn't on the board"
+    :no_segment(start, end) => "no segment joins {start} and {end}"
+    :too_long => "its length is too large to work out"
+  }
+}
