@@ -17,13 +17,13 @@ pub port Geometry {
   Board.open(layout: [u8]) -> Board
 
   // Loads the layout now, to find any mistake in it.
-  Board.load(self) readonly fails BadLayout
+  Board.load(self) readonly within forever -> ok | failed(BadLayout)
 
-  Board.survey(self, route: [Text]) readonly -> Survey fails BadLayout
-    guarded claim if succeeds {
-      result.on_board.size == route.size and result.segments.size == route.size - 1
+  Board.survey(self, route: [Text]) readonly within forever -> ok(Survey) | failed(BadLayout)
+    guarded claim if result is :ok(survey) {
+      survey.on_board.size == route.size and survey.segments.size == route.size - 1
     }
-    guarded claim if succeeds {
-      result.segments.all(segment => segment is not some(length) or length > 0)
+    guarded claim if result is :ok(survey) {
+      survey.segments.all(segment => segment is not some(length) or length > 0)
     }
 }

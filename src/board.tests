@@ -11,12 +11,20 @@ const layout = """
   segment C B
   """
 
-fn segments(text: Str, route: [Text]) -> List<Int?> { Board.open(text).survey(route).segments }
+fn survey_of(text: Str, route: [Text]) -> Survey {
+  :ok(survey) = Board.open(text).survey(route) else panic("the layout is valid")
+  survey
+}
+
+fn segments(text: Str, route: [Text]) -> List<Int?> { survey_of(text, route).segments }
 
 // Returns what's wrong with a layout.
 fn complaint(text: [u8]) -> Text {
-  Board.open(text).load() catch e { return "{e.line}: {e.reason}" }
-  "nothing"
+  match Board.open(text).load() {
+    :ok => "nothing"
+    :failed(mistake) => "{mistake.line}: {mistake.reason}"
+    else => panic("the module didn't answer")
+  }
 }
 
 test "a segment has the same length either way, rounded up to a millimetre" {
@@ -24,7 +32,7 @@ test "a segment has the same length either way, rounded up to a millimetre" {
 }
 
 test "a survey shows unknown nodes and missing segments" {
-  expect Board.open(layout).survey(["island", "A", "A", "B", "b"])
+  expect survey_of(layout, ["island", "A", "A", "B", "b"])
     == Survey { on_board: [true, true, true, true, false], segments: [none, none, 500, none] }
 }
 

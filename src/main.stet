@@ -4,9 +4,9 @@
 import cli
 import io
 import system
-import ./board { BadLayout, Board }
+import ./board { BadLayout }
 import ./cut_list { CutList }
-import ./measure
+import ./measure { GeometryFailed }
 import ./wires { BadWireList }
 
 // Prints the length to cut each wire, grouped by gauge.
@@ -22,9 +22,17 @@ const bad_input: u8 = 2
 const no_list: u8 = 3
 
 fn make_list(options: Options) -> CutList {
-  board = Board.open(io.read(options.layout.path()))
+  board = measure.open_board(io.read(options.layout.path()))
   wire_list = wires.parse(io.read_text(options.wires.path()))
   CutList.new(measure.measure_wires(board, wire_list))
+}
+
+fn explain(failure: GeometryFailed) -> Text {
+  task = if failure.wire is some(name) { "measuring wire {name}" } else { "loading the layout" }
+  match failure.trouble {
+    :keeps_failing => "the geometry module failed {measure.max_tries} times in a row while {task}"
+    :impossible_answer => "the geometry module gave an impossible answer while {task}"
+  }
 }
 
 fn report(exit_code: u8, message: Str) -> u8 {
@@ -38,6 +46,7 @@ fn main() -> u8 {
       io.Error(e) => report(bad_input, "{e.unquoted()}")
       BadLayout(e) => report(bad_input, "{options.layout}: line {e.line}: {e.reason}")
       BadWireList(e) => report(bad_input, "{options.wires}: line {e.line}: {e.reason}")
+      GeometryFailed(e) => report(no_list, explain(e))
     }
   }
 

@@ -1,8 +1,26 @@
-// Asks the Python module about each wire's route.
-import ./board { Board }
+// Asks the Python module about each wire's route, and asks again if it dies.
+import reopen
+import runtime
+import tasks
+import ./board { Board, Survey }
 import ./cut_list { Entry }
 import ./outcomes
 import ./wires { Wire }
+
+// A module that dies this many times in a row at one question would probably never answer it.
+pub const max_tries = 10
+
+pub type Trouble = keeps_failing | impossible_answer
+
+// `wire` is the one being measured, or none while the layout is first loaded.
+pub data GeometryFailed { trouble: Trouble, wire: Text? }
+
+// Opens a board that's rebuilt after a crash. Only main's own task may call this.
+//
+// It's rebuilt from these same bytes, so a layout file that's edited during the run can't put two
+// boards' lengths in one list. A crash inside `after_crash` can't be caught, which is why
+// `Board.open` leaves the loading for later.
+pub fn open_board(layout: [u8]) -> Board { reopen.after_crash(() => Board.open(layout)) }
 
 pub fn measure_wires(board: Board, wires: [Wire]) -> List<Entry> {
   // Each wire has one entry, in the planner's order.
@@ -10,13 +28,48 @@ pub fn measure_wires(board: Board, wires: [Wire]) -> List<Entry> {
     result.size == wires.size and every at, entry in result { entry.wire == wires[at] }
   }
 
-  board.load()
+  load(board)
 
   var entries = List<Entry>()
   for wire in wires {
-    survey = board.survey(wire.route)
-    entries.push(Entry { wire, outcome: outcomes.decide(wire, survey) })
+    entries.push(Entry { wire, outcome: outcomes.decide(wire, survey(board, wire)) })
   }
 
   entries
+}
+
+fn load(board: Board) {
+  match ask(none, () => board.load()) {
+    :ok => {}
+    :failed(mistake) => fail mistake
+    :malformed => fail GeometryFailed { trouble: :impossible_answer, wire: none }
+    :timed_out | :canceled => panic("nothing limits or cancels a run")
+  }
+}
+
+fn survey(board: Board, wire: Wire) -> Survey {
+  match ask(wire.name, () => board.survey(wire.route)) {
+    :ok(answer) => answer
+
+    // The same bytes have already loaded, so they can't have a mistake after a crash.
+    :failed(_) | :malformed => fail GeometryFailed { trouble: :impossible_answer, wire: wire.name }
+    :timed_out | :canceled => panic("nothing limits or cancels a run")
+  }
+}
+
+// A crash is a panic in the call that it interrupts, and the next call starts a new process. No
+// question changes the board, so each is safe to repeat.
+fn ask<R: Copy + Owned>(wire: Str?, question: concurrent fn() -> R) -> R {
+  for _ in 0..max_tries {
+    return tasks.isolated(question) catch tasks.StopReport(_) {
+      // A module that breaks a guarded claim is wrong, so its next answer can't be trusted either.
+      if runtime.last_stop()?.kind == "Ensures" {
+        fail GeometryFailed { trouble: :impossible_answer, wire }
+      }
+
+      continue
+    }
+  }
+
+  fail GeometryFailed { trouble: :keeps_failing, wire }
 }

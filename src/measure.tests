@@ -1,0 +1,93 @@
+// A crash shows up as a panic in the call that it interrupts, so these tests panic in front of the
+// real Python module. test/crashes.py kills the real process.
+import sim
+import ./board { Geometry }
+import ./wires { End }
+
+const layout = "node A 0 0\nnode B 0 101\nnode C 0 303\nsegment A B\nsegment B C"
+
+fn wire(name: Str, route: Str) -> Wire {
+  end = End { connector: "J1", allowance: 10 }
+  Wire { name, gauge: "20", route: route.words().map(node => copy node), from: end, to: end }
+}
+
+fn measured() -> List<outcomes.Outcome> {
+  harness = [wire("W1", "A B"), wire("W2", "A C"), wire("W3", "C B A")]
+  measure_wires(open_board(layout), harness).map(entry => entry.outcome)
+}
+
+const uninterrupted: List<outcomes.Outcome> = [
+  :cut(125),
+  :refused(:no_segment("A", "C")),
+  :cut(325),
+]
+
+// Says whether each call crashes. Once the list runs out, none does.
+type Schedule { crashes: Deque<Bool> }
+
+fn Schedule.next(edit self) -> Bool { @crashes.pop_front() else false }
+
+shared port Crashes = Schedule { next }
+
+type Crashing {}
+
+Crashing is Geometry {
+  forward open
+
+  fn load(self, board: Board) -> Geometry.load {
+    if Crashes.next() { panic("the module died") }
+    board.load()
+  }
+
+  fn survey(self, board: Board, route: [Text]) -> Geometry.survey {
+    if Crashes.next() { panic("the module died") }
+    board.survey(route)
+  }
+}
+
+// Measures with this many crashes at each question in turn, starting with the load.
+fn measured_despite(counts: [Int]) -> List<outcomes.Outcome> {
+  sim.allow_panics(counts.sum())
+  var crashes = Deque<Bool>()
+  for count in counts {
+    for _ in 0..count { crashes.push_back(true) }
+    crashes.push_back(false)
+  }
+
+  with Crashes = Schedule { crashes }, Geometry = Crashing {} { measured() }
+}
+
+type FewCrashes = Int where 0 <= it <= 9
+
+test "crashes don't change any wire's outcome" (counts: [FewCrashes; 4]) {
+  expect measured_despite(counts.map(count => count)) == uninterrupted
+}
+
+test "each question gets ten tries of its own" {
+  expect measured_despite([9, 9, 9, 9]) == uninterrupted
+}
+
+test "a module that keeps dying at one wire stops the run" {
+  expect measured_despite([0, 0, 10]) fails GeometryFailed {
+    trouble: :keeps_failing,
+    wire: some("W2"),
+  }
+}
+
+test "a module that keeps dying as it loads stops the run" {
+  expect measured_despite([10]) fails GeometryFailed { trouble: :keeps_failing, wire: none }
+}
+
+test "an impossible answer stops the run" {
+  sim.allow_panics(1)
+  Geometry.survey.answer_next(
+    each(
+      :ok(Survey { on_board: [true, true], segments: [0] }),
+      :ok(Survey { on_board: [true, true], segments: [-101] }),
+      :ok(Survey { on_board: [true, true], segments: [] }),
+      :ok(Survey { on_board: [true], segments: [101] }),
+      :malformed,
+    )
+  )
+  expect measured() fails GeometryFailed { trouble: :impossible_answer, wire: some("W1") }
+}
