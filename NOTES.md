@@ -5,6 +5,9 @@
   stays at one connector, and is cut to its allowances and loops.
 - **What if the Python module dies every time?** No list can then be identical to an uninterrupted
   run's. After ten tries in a row at one question, the run stops and prints no list.
+- **Does "the middle of a run" include its first moments?** It's taken to begin once Python has
+  started and been handed the layout, before it loads any of it. A death before then can't be
+  caught, and ends the run with no list and exit code 2 or 101.
 
 ## What must always hold
 1. No wire is cut short. Its cut length is at least its segments, both allowances and its loops.
@@ -15,3 +18,20 @@
 4. Every wire that I list comes out exactly once: under its own gauge, or as refused.
 5. A crash of the Python module in the middle of a run doesn't change the printed list.
 6. A segment length that isn't a positive whole number of millimetres never reaches the list.
+
+## Other rules
+- A segment's length is the straight distance between its nodes, rounded up to a whole millimetre.
+  A wire can follow it either way, and as often as its route says.
+- A layout is rejected for a node that's named twice, a segment to an unknown node, a segment of no
+  length, or a coordinate of over 18 digits. A segment that's listed twice counts once.
+- A mistake in the wire list's format rejects the whole file, and the first one is reported.
+- Node names, wire names and gauges are compared exactly, so `20` and `20 AWG` are two groups.
+  Headings may be in any case, and spaces around a cell are dropped.
+- Gauges come in the order of their first wire to cut, and wires in the planner's order.
+- A refusal names one fault: the first unknown node, or else the first pair that no segment joins.
+- A connector's name is only a label. It isn't looked up on the board.
+- The layout file is read once, and after a crash the module loads those same contents again.
+  Editing the file during a run changes nothing.
+- Each crash is reported on standard error. The list is only printed once it's complete.
+- A segment length of zero or less stops the run at once. One that isn't an integer, or an
+  exception in the module, is treated as a crash.
