@@ -57,7 +57,7 @@ The proofs take the wire list as it was read, and the Python module's answers as
   the refused.
 
 **Checked on every call:** the module answers for each node and segment of the route, and each
-length is a positive whole number. If not, the run ends with no list.
+length is a positive whole number. Any other answer is never used.
 
 **Only tested:** reading both files, the Python module's geometry, asking it about the right route,
 printing the list, and recovering from a crash. test/crashes.py kills the real Python process at
