@@ -26,7 +26,11 @@ class Board:
 
     def survey(self, route):
         self.load()
-        return Survey(
-            on_board=[self._formboard.has_node(node) for node in route],
-            segments=[self._formboard.segment_length(start, end) for start, end in pairwise(route)],
-        )
+        segments = [self._formboard.segment_length(start, end) for start, end in pairwise(route)]
+
+        # Stet refuses whatever isn't an integer, but Python counts a bool as one, so True would
+        # cross as 1 mm.
+        if bool in map(type, segments):
+            raise TypeError("a segment's length must be an integer, and not a bool")
+
+        return Survey(on_board=[self._formboard.has_node(node) for node in route], segments=segments)

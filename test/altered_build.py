@@ -1,0 +1,58 @@
+"""A copy of the built program whose Python code a script can alter, to make it misbehave for real."""
+
+import os
+import shutil
+import subprocess
+from pathlib import Path
+
+# A-B is 500 mm and B-C is 201 mm.
+LAYOUT = """\
+node A 0 0
+node B 300 400
+node C 300 601
+segment A B
+segment B C
+"""
+
+WIRE_LIST = """\
+wire,gauge,route,from,from_allowance,to,to_allowance,loops
+W1,20,A B,J1,0,S1,0,
+W2,20,A C,J1,0,J2,0,
+W3,18,A B C,J1,25,J2,30,100+50
+"""
+
+CUT_LIST = """\
+Gauge 20: 1 wire
+Wire  Cut mm  From  To
+W1       500  J1    S1
+
+Gauge 18: 1 wire
+Wire  Cut mm  From  To
+W3       910  J1    J2
+
+Refused: 1 wire
+W2  no segment joins A and C
+"""
+
+
+class AlteredBuild:
+    """Copies the program into the working folder. `name` is the Python file that will be altered."""
+
+    def __init__(self, name):
+        built = Path(os.environ["PROGRAM"])
+        self._program = Path(shutil.copy(built, Path.cwd()))
+        foreign = Path(shutil.copytree(f"{built}.foreign", f"{self._program}.foreign", symlinks=True))
+        [self.file] = foreign.glob(f"src.board.*/**/{name}")
+        self._original = self.file.read_text()
+
+        # Python would run the shipped bytecode without looking at its source.
+        shutil.rmtree(self.file.parent / "__pycache__")
+
+        Path("board").write_text(LAYOUT)
+        Path("wires").write_text(WIRE_LIST)
+
+    def run(self, addition):
+        """Runs with this code at the end of the file. Returns the exit code, the list and the log."""
+        self.file.write_text(f"{self._original}\n{addition}\n")
+        run = subprocess.run([self._program, "board", "wires"], capture_output=True, text=True, timeout=120)
+        return run.returncode, run.stdout, run.stderr

@@ -1,0 +1,48 @@
+#!/usr/bin/env python3
+"""Alters the real geometry module to give wrong answers, and checks that none reaches the list."""
+
+from altered_build import CUT_LIST, AlteredBuild
+
+IMPOSSIBLE = "cutlist: the geometry module gave an impossible answer while measuring wire {}\n"
+KEEPS_FAILING = "cutlist: the geometry module failed 10 times in a row while measuring wire {}\n"
+
+build = AlteredBuild("formgeom.py")
+
+
+def with_last_segment(length):
+    """Only the last wire follows B-C, after a good segment, so part of a list is ready by then."""
+    return build.run(f"""
+import decimal
+real_length = Formboard.segment_length
+Formboard.segment_length = lambda board, *ends: {length} if ends == ("B", "C") else real_length(board, *ends)
+""")
+
+
+def expect_list(run, expected):
+    code, printed, log = run
+    assert (code, printed) == (1, expected), (code, printed, log)
+
+
+def expect_no_list(run, message, case):
+    code, printed, log = run
+    assert (code, printed) == (3, "") and log.endswith(message), (case, code, printed, log)
+
+
+expect_list(with_last_segment("201"), CUT_LIST)
+expect_list(with_last_segment("1"), CUT_LIST.replace("910", "710"))
+
+for length in ["0", "-1", "-201"]:
+    expect_no_list(with_last_segment(length), IMPOSSIBLE.format("W3"), length)
+
+# Python counts True as the integer 1. The last two would be negative or 201 if they wrapped around.
+not_whole = ["True", "False", "2.5", "201.0", "math.nan", "decimal.Decimal('200.5')", "'201'", "[201]"]
+for length in [*not_whole, "2**63", "2**64 + 201"]:
+    expect_no_list(with_last_segment(length), KEEPS_FAILING.format("W3"), length)
+
+# Any of these, taken as true or false, would decide whether a wire is refused.
+for found in ["1", "'no'", "None"]:
+    run = build.run(f"Formboard.has_node = lambda board, name: {found}")
+    expect_no_list(run, KEEPS_FAILING.format("W1"), found)
+
+# What the module prints isn't part of the list.
+expect_list(build.run("print('formgeom 1.0', flush=True)"), CUT_LIST)
