@@ -7,7 +7,8 @@
   run's. After ten tries in a row at one question, the run stops and prints no list.
 - **Does "the middle of a run" include its first moments?** It's taken to begin once Python has
   started and been handed the layout, before it loads any of it. A death before then can't be
-  caught, and ends the run with no list and exit code 2 or 101.
+  caught, and ends the run with no list: with exit code 2 as it starts, or 101 as it's handed the
+  layout. A process that replaces a dead one may die at either point, and is replaced in turn.
 
 ## What must always hold
 1. No wire is cut short. Its cut length is at least its segments, both allowances and its loops.
@@ -33,5 +34,5 @@
 - The layout file is read once, and after a crash the module loads those same contents again.
   Editing the file during a run changes nothing.
 - Each crash is reported on standard error. The list is only printed once it's complete.
-- A segment length of zero or less stops the run at once. One that isn't an integer, or an
-  exception in the module, is treated as a crash.
+- A segment length of zero or less stops the run at once. One that isn't an integer, such as
+  `True` or `500.0`, or an exception in the module, is treated as a crash.

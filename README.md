@@ -26,8 +26,11 @@ tmp/main.foreign beside the program.
 |-|-|
 | 0 | Every wire has a length. |
 | 1 | The list is printed, but some wires were refused. |
-| 2 | A file or the command line has a mistake, or Python couldn't start. No list is printed. |
+| 2 | A file or the command line has a mistake, or Python died as it first started. No list is printed. |
 | 3 | The Python module kept dying or gave an impossible answer, or the list couldn't be written. |
+| 101 | Python died as it was first handed the layout, or cutlist has a bug. No list is printed. |
+
+If Python dies in a run's first moments, with 2 or 101, nothing has been measured yet. Run it again.
 
 ## The two files
 Both are UTF-8, and every number is in whole millimetres.
