@@ -32,18 +32,28 @@ pub fn decide(wire: Wire, survey: Survey) -> Outcome {
   // The allowances and loops never eat into the wire that the route itself needs.
   claim if result is :cut(length) { length >= survey.segments.sum(segment => segment else 0) }
 
-  // A refusal names a real fault.
+  // A refusal names the first unknown node, or else the first pair that no segment joins.
+  claim (result is :refused(:unknown_node(_))) == survey.on_board.has(false)
   claim if result is :refused(:unknown_node(node)) {
-    any at in 0..wire.route.size { wire.route[at] == node and not survey.on_board[at] }
+    any at in 0..wire.route.size {
+      wire.route[at] == node
+        and not survey.on_board[at]
+        and every earlier in 0..at { survey.on_board[earlier] }
+    }
   }
 
   claim if result is :refused(:no_segment(start, end)) {
     any at in 0..survey.segments.size {
-      wire.route[at] == start and wire.route[at + 1] == end and survey.segments[at] is none
+      wire.route[at] == start
+        and wire.route[at + 1] == end
+        and survey.segments[at] is none
+        and every earlier in 0..at { survey.segments[earlier] is not none }
     }
   }
 
-  claim if result is :refused(:too_long) { raw_length(wire, survey) > longest_cut }
+  claim if result is :refused(:too_long) {
+    is_on_board(survey) and raw_length(wire, survey) > longest_cut
+  }
 
   if survey.on_board.find(false) is some(at) { return :refused(:unknown_node(wire.route[at])) }
 

@@ -27,6 +27,13 @@ test "the first pair of nodes that no segment joins is named" {
   expect decide(wire, on_known_nodes([none, none])) == :refused(:no_segment("A", "B"))
 }
 
+test "the first of several unknown nodes is named" {
+  expect decide(wire, Survey { on_board: [true, false, false], segments: [none, none] })
+    == :refused(:unknown_node("B"))
+  expect decide(wire, Survey { on_board: [false, true, false], segments: [none, none] })
+    == :refused(:unknown_node("A"))
+}
+
 test "an unknown node is named before a missing segment" {
   survey = Survey { on_board: [true, true, false], segments: [none, none] }
   expect decide(wire, survey) == :refused(:unknown_node("C"))
