@@ -12,6 +12,13 @@ pub data Survey {
   segments: List<Int?>,
 }
 
+// It covers each node and segment of the route, and every length is positive.
+pub spec fn Survey.is_possible_for(self, route: [Text]) -> Bool {
+  @on_board.size == route.size
+    and @segments.size == route.size - 1
+    and @segments.all(segment => segment is not some(length) or length > 0)
+}
+
 pub port Geometry {
   // Hands over the contents of a layout file, which is loaded when it's first needed.
   Board.open(layout: [u8]) -> Board

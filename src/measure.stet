@@ -2,7 +2,7 @@
 import reopen
 import runtime
 import tasks
-import ./board { Board, Survey }
+import ./board { Board, Geometry, Survey }
 import ./cut_list { Entry }
 import ./outcomes
 import ./wires { Wire }
@@ -22,16 +22,32 @@ pub data GeometryFailed { trouble: Trouble, wire: Text? }
 // `Board.open` leaves the loading for later.
 pub fn open_board(layout: [u8]) -> Board { reopen.after_crash(() => Board.open(layout)) }
 
+// The module was asked about this wire's own route, and the outcome is what its answer calls for.
+pub spec fn is_measured(entry: Entry) -> Bool {
+  any Geometry.survey(_, route) returned :ok(answer) {
+    route == entry.wire.route
+      and answer.is_possible_for(route)
+      and entry.outcome == outcomes.decide(entry.wire, answer)
+  }
+}
+
 pub fn measure_wires(board: Board, wires: [Wire]) -> List<Entry> {
   // Each wire has one entry, in the planner's order.
   claim if succeeds {
     result.size == wires.size and every at, entry in result { entry.wire == wires[at] }
   }
 
+  // Its outcome comes from a whole answer, however many others were cut off by a crash.
+  claim if succeeds {
+    every entry in result { is_measured(entry) }
+  }
+
   load(board)
 
   var entries = List<Entry>()
   for wire in wires {
+    invariant every entry in entries { is_measured(entry) }
+
     entries.push(Entry { wire, outcome: outcomes.decide(wire, survey(board, wire)) })
   }
 

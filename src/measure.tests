@@ -1,7 +1,7 @@
 // A crash shows up as a panic in the call that it interrupts, so these tests panic in front of the
 // real Python module. test/crashes.py kills the real process.
 import sim
-import ./board { Geometry }
+import ./board { BadLayout }
 import ./wires { End }
 
 const layout = "node A 0 0\nnode B 0 101\nnode C 0 303\nsegment A B\nsegment B C"
@@ -86,8 +86,14 @@ test "an impossible answer stops the run" {
       :ok(Survey { on_board: [true, true], segments: [-101] }),
       :ok(Survey { on_board: [true, true], segments: [] }),
       :ok(Survey { on_board: [true], segments: [101] }),
+      :failed(BadLayout { line: 1, reason: "it loaded before" }),
       :malformed,
     )
   )
   expect measured() fails GeometryFailed { trouble: :impossible_answer, wire: some("W1") }
+}
+
+test "an impossible answer to the load stops the run" {
+  Geometry.load.answer_next(:malformed)
+  expect measured() fails GeometryFailed { trouble: :impossible_answer, wire: none }
 }
