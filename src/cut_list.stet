@@ -10,7 +10,10 @@ pub data Entry { wire: Wire, outcome: Outcome }
 pub data Cut { wire: Wire, length: Millimetres }
 pub data Refused { wire: Wire, reason: Refusal }
 
-pub type CutList { by_gauge: Map<Text, List<Cut>>, pub readonly refused: List<Refused> }
+pub type CutList {
+  pub readonly by_gauge: Map<Text, List<Cut>>,
+  pub readonly refused: List<Refused>,
+}
 
 pub fn CutList.new(entries: [Entry]) -> CutList {
   // No wire is left off the list.

@@ -4,10 +4,10 @@
 import cli
 import io
 import system
-import ./board { BadLayout }
+import ./board { BadLayout, Geometry }
 import ./cut_list { CutList }
 import ./measure { GeometryFailed }
-import ./wires { BadWireList }
+import ./wires { BadWireList, Wire }
 
 // Prints the length to cut each wire, grouped by gauge.
 data Options {
@@ -21,7 +21,40 @@ const some_refused: u8 = 1
 const bad_input: u8 = 2
 const no_list: u8 = 3
 
+// The list is made of just these wires, each with the outcome that its own route's survey calls
+// for.
+spec fn is_list_for(list: CutList, planned: [Wire]) -> Bool {
+  any measure.measure_wires(_, _) returned entries {
+    entries.size == planned.size
+      and (every at, entry in entries { entry.wire == planned[at] and measure.is_measured(entry) })
+      and identical(list, CutList.new(entries))
+  }
+}
+
 fn make_list(options: Options) -> CutList {
+  // There's one board, which is opened from the layout file's contents.
+  claim Geometry.open.calls.size <= 1
+  claim before Geometry.open(layout) {
+    any io.read(path, _) returned contents { path == options.layout.path() and contents == layout }
+  }
+
+  // The list is for all the wires in the wire list's file.
+  claim if succeeds {
+    any io.read_text(path, _) returned text {
+      path == options.wires.path()
+        and wires.parse(text) returns planned
+        and is_list_for(result, planned)
+    }
+  }
+
+  // Whatever is listed to be cut has its whole route on the board, and is neither short nor 5 mm
+  // over.
+  claim if succeeds {
+    every _, cuts in result.by_gauge {
+      every cut in cuts { measure.is_right_length(cut.wire, cut.length) }
+    }
+  }
+
   board = measure.open_board(io.read(options.layout.path()))
   wire_list = wires.parse(io.read_text(options.wires.path()))
   CutList.new(measure.measure_wires(board, wire_list))
@@ -40,6 +73,25 @@ fn report(exit_code: u8, message: Str) -> u8 {
 }
 
 fn main() -> u8 {
+  // Apart from --help, all that's ever printed is the list for the files on the command line.
+  claim never uses Stdout except [io.write_stdout, cli.read, cli.report]
+  claim io.write_stdout.calls.size <= 1
+  claim before io.write_stdout(printed) {
+    any cli.read<Options>(_, _, _, _, _) returned options {
+      any make_list(given) returned list { given == options and printed == list.text().bytes }
+    }
+  }
+
+  // A list that has been made is printed, and the exit code says whether it's whole and has
+  // refusals.
+  claim cli.read failed _ or make_list failed _ or io.write_stdout called
+  claim if make_list failed _ or io.write_stdout failed _ { result is 2 | 3 }
+  claim if io.write_stdout returned _ {
+    every make_list returned list {
+      result == if list.refused.is_empty() { 0 } else { 1 }
+    }
+  }
+
   options = cli.read<Options>("cutlist") catch e { return cli.report(e) }
   list = make_list(options) catch failure {
     return match failure {

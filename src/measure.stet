@@ -31,6 +31,17 @@ pub spec fn is_measured(entry: Entry) -> Bool {
   }
 }
 
+// The module found this wire's whole route, and the length is the least multiple of 5 mm that
+// covers it.
+pub spec fn is_right_length(wire: Wire, length: Int) -> Bool {
+  any Geometry.survey(_, route) returned :ok(answer) {
+    route == wire.route
+      and outcomes.is_on_board(answer)
+      and length % 5 == 0
+      and length - 5 < outcomes.raw_length(wire, answer) <= length
+  }
+}
+
 pub fn measure_wires(board: Board, wires: [Wire]) -> List<Entry> {
   // Each wire has one entry, in the planner's order.
   claim if succeeds {
@@ -40,6 +51,12 @@ pub fn measure_wires(board: Board, wires: [Wire]) -> List<Entry> {
   // Its outcome comes from a whole answer, however many others were cut off by a crash.
   claim if succeeds {
     every entry in result { is_measured(entry) }
+  }
+
+  claim if succeeds {
+    every entry in result {
+      if entry.outcome is :cut(length) { is_right_length(entry.wire, length) }
+    }
   }
 
   load(board)

@@ -6,11 +6,11 @@ import ./wires { Wire }
 pub type Outcome = cut(Millimetres) | refused(Refusal)
 pub type Refusal = unknown_node(Text) | no_segment(Text, Text) | too_long
 
-spec fn is_on_board(survey: Survey) -> Bool {
+pub spec fn is_on_board(survey: Survey) -> Bool {
   survey.on_board.all(found => found) and survey.segments.all(segment => segment is not none)
 }
 
-spec fn raw_length(wire: Wire, survey: Survey) -> Int {
+pub spec fn raw_length(wire: Wire, survey: Survey) -> Int {
   survey.segments.sum(segment => segment else 0)
     + wire.from.allowance
     + wire.to.allowance
