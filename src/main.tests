@@ -84,10 +84,27 @@ test "a list that can't be printed is a failure" with scenarios {
   })
 }
 
-// X isn't on the board.
-type Node = a | b | c | d | x
-type Gauge = thin | thick
-data Planned { gauge: Gauge, start: Node, steps: List<Node>, allowances: (u8, u8), loops: List<u8> }
+test "a command line without both files is rejected" with scenarios {
+  with_wires("", () => {
+    expect run_command("board")
+      == rejection("too few arguments for LAYOUT WIRES: expected 2 (see --help)")
+  })
+}
+
+// X and Y aren't on the board.
+type Node = a | b | c | d | x | y
+
+// A jump may go anywhere. Few routes of jumps alone are on the board, so `follow` takes a segment.
+type Step = follow(u8) | jump(Node)
+
+// Gauges that only look alike are different.
+table Gauge | label: Str {
+  bare      | "20"
+  upper     | "20 AWG"
+  lower     | "20 awg"
+}
+
+data Planned { gauge: Gauge, start: Node, steps: List<Step>, allowances: (u8, u8), loops: List<u8> }
 
 table model_segment(start: Node, end: Node) -> Int? {
   :a | :b => 500
@@ -99,56 +116,84 @@ table model_segment(start: Node, end: Node) -> Int? {
   _  | _  => none
 }
 
-// The spec's rule, worked out the slow way. It's none for a route that's refused.
-fn model_length(wire: Planned) -> Int? {
-  if wire.start is :x { return none }
-  var length = Int(wire.allowances.0) + Int(wire.allowances.1), at = wire.start
-  for next in wire.steps {
-    length += try model_segment(at, next)
-    at = next
+fn label(node: Node) -> Text { node.name.upper_ascii() }
+
+fn route_of(wire: Planned) -> List<Node> {
+  var route: List<Node> = [wire.start], at = wire.start
+  for step in wire.steps {
+    joined = Node.all.filter(node => model_segment(at, node) is not none)
+    at = match step {
+      :follow(choice) => if joined.is_empty() { at } else { joined[Int(choice) % joined.size] }
+      :jump(node) => node
+    }
+
+    route.push(at)
+  }
+
+  route
+}
+
+type ModelOutcome = cut(Int) | refused(Text)
+
+// The spec's rule, worked out the slow way.
+fn model_outcome(wire: Planned) -> ModelOutcome {
+  route = route_of(wire)
+  for node in route {
+    if node is :x | :y { return :refused("node {label(node)} isn't on the board") }
+  }
+
+  var length = Int(wire.allowances.0) + Int(wire.allowances.1)
+  for at in 1..route.size {
+    length += model_segment(route[at - 1], route[at])
+      else return :refused("no segment joins {label(route[at - 1])} and {label(route[at])}")
   }
 
   for extra in wire.loops { length += Int(extra) }
   while length % 5 != 0 { length += 1 }
-  length
+  :cut(length)
 }
 
-fn row_for(number: Int, wire: Planned) -> Text {
-  route = "{wire.start.name} {wire.steps.map(node => node.name).join(" ")}".upper_ascii()
-  loops = wire.loops.map(extra => "{extra}").join("+")
-  "W{number},{wire.gauge.name},{route},J1,{wire.allowances.0},J2,{wire.allowances.1},{loops}\n"
+fn wire_count(count: Int) -> Text {
+  if count == 1 { "1 wire" } else { "{count} wires" }
 }
 
-// Reads a printed list back, as "W1 thin 505" or "W2 refused" for each wire.
-fn read_back(list: Str) -> List<Text> {
-  var found = List<Text>(), gauge: Text? = none
-  for line in list.lines() {
-    match line.words().list() {
-      [] | ["Wire", ..] => {}
-      ["Gauge", name, ..] => gauge = copy name.trim_suffix(":")
-      ["Refused:", ..] => gauge = none
-      [wire, length, ..] =>
-        found.push(if gauge is some(name) { "{wire} {name} {length}" } else { "{wire} refused" })
-      else => panic("a line that isn't part of a list")
+// What a run prints, with single spaces between its columns.
+fn model_run(planned: [Planned]) -> CommandResult {
+  var gauges = Map<Gauge, List<Text>>(), refused = List<Text>()
+  for number, wire in planned {
+    match model_outcome(wire) {
+      :cut(length) => gauges.get_or_insert(wire.gauge, []).push("W{number} {length} J1 J2\n")
+      :refused(reason) => refused.push("W{number} {reason}\n")
     }
   }
 
-  found
+  var sections = gauges.map((gauge, rows) => {
+    "Gauge {gauge.label}: {wire_count(rows.size)}\nWire Cut mm From To\n{rows.join("")}"
+  })
+
+  if refused.is_empty() { return CommandResult { stdout: sections.join("\n") } }
+
+  sections.push("Refused: {wire_count(refused.size)}\n{refused.join("")}")
+  stderr = "cutlist: refused {wire_count(refused.size)}\n"
+  CommandResult { exit_code: 1, stdout: sections.join("\n"), stderr }
 }
 
-test "every wire comes out once, as the spec's rule says" (planned: List<Planned>) with scenarios {
-  var rows = "", expected = List<Text>()
-  for number, wire in planned {
-    rows.add(row_for(number, wire))
-    expected.push(match model_length(wire) {
-      some(length) => "W{number} {wire.gauge.name} {length}"
-      none => "W{number} refused"
-    })
-  }
+fn row_for(number: Int, wire: Planned) -> Text {
+  route = route_of(wire).map(label).join(" ")
+  loops = wire.loops.map(extra => "{extra}").join("+")
+  "W{number},{wire.gauge.label},{route},J1,{wire.allowances.0},J2,{wire.allowances.1},{loops}\n"
+}
+
+fn single_spaced(text: Str) -> Text {
+  text.split('\n').map(line => line.words().list().join(" ")).join("\n")
+}
+
+test "the whole list is what the spec's rule says" (planned: List<Planned>) with scenarios {
+  var rows = ""
+  for number, wire in planned { rows.add(row_for(number, wire)) }
 
   with_wires(rows, () => {
     run = run_command("board wires")
-    expect read_back(run.stdout).sorted() == expected.sorted()
-    expect run.exit_code == if expected.any(line => line.ends_with("refused")) { 1 } else { 0 }
+    expect CommandResult { ..run, stdout: single_spaced(run.stdout) } == model_run(planned)
   })
 }
