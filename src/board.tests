@@ -31,6 +31,10 @@ test "a segment has the same length either way, rounded up to a millimetre" {
   expect segments(layout, ["A", "B", "C", "B", "A"]) == [500, 2, 2, 500]
 }
 
+test "a segment that's listed twice counts once" {
+  expect segments(layout + "\nsegment A B\nsegment B A", ["A", "B"]) == [500]
+}
+
 test "a survey shows unknown nodes and missing segments" {
   expect survey_of(layout, ["island", "A", "A", "B", "b"])
     == Survey { on_board: [true, true, true, true, false], segments: [none, none, 500, none] }

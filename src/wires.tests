@@ -1,3 +1,5 @@
+import random
+
 const heading = "wire,gauge,route,from,from_allowance,to,to_allowance,loops\n"
 
 // Returns what's wrong with a wire list.
@@ -67,4 +69,74 @@ test "a damaged list is read or refused, without a panic" (position: u16, byte: 
   var bytes = copy (heading + "W1,20,\"A B\",J1,25,J2,0,100+50\n").bytes
   bytes[Int(position) % bytes.size] = byte
   _ = complaint(bytes.utf8_lossy())
+}
+
+test "names that differ in case are different wires" {
+  wires = parse(heading + "W1,20,A B,J1,1,J2,1,\nw1,20,A B,J1,1,J2,1,\n")
+  expect wires.map(wire => wire.name) == ["W1", "w1"]
+}
+
+test "the first of several mistakes is reported" {
+  expect complaint(heading + "W1,20,A B,J1,1,J2,1,\nW2,,A B,J1,1,J2,1,\nW3,20,A B,J1,1\n")
+    == "3: gauge is empty"
+}
+
+test "a row without a name is a mistake, and isn't skipped as blank" {
+  expect complaint(heading + ",,,,,,,100\n") == "2: wire is empty"
+}
+
+// Read leniently, each of these would hide W2 inside a cell of the ignored column.
+test "a stray quote or line ending can't swallow a wire" {
+  (first_note, second_note, line_end) =
+    each(("\"tail", "tail", "\n"), ("6\" tail", "8\" tail", "\n"), ("a", "b", "\r"))
+  rows = [
+    heading.trim() + ",note",
+    "W1,20,A B,J1,1,J2,1,,{first_note}",
+    "W2,20,A B,J1,1,J2,1,,{second_note}",
+  ]
+  expect parse(rows.join(line_end)) fails BadWireList { .. }
+}
+
+// Makes any generated wire one that a planner could list, with a name of its own.
+fn listable(number: Int, wire: Wire) -> Wire {
+  Wire {
+    ..wire,
+    name: "#{number} {wire.name}.",
+    gauge: "({wire.gauge})",
+    route: wire.route.map(node => "N{node.words().list().join("_")}"),
+    from: End { ..wire.from, connector: "({wire.from.connector})" },
+    to: End { ..wire.to, connector: "({wire.to.connector})" },
+  }
+}
+
+fn cells_of(wire: Wire) -> List<Text> {
+  [
+    wire.name,
+    wire.gauge,
+    wire.route.join(" "),
+    wire.from.connector,
+    "{wire.from.allowance}",
+    wire.to.connector,
+    "{wire.to.allowance}",
+    wire.loops.map(length => "{length}").join("+"),
+  ]
+}
+
+fn line_of(cells: [Text], order: [Int]) -> Text {
+  order.map(column => "\"{cells[column].replace("\"", "\"\"")}\"").join(",") + "\n"
+}
+
+test "every wire is read back, whatever the order of the columns" (drawn: List<Wire>, seed: u32) {
+  var order: List<Int> = [0, 1, 2, 3, 4, 5, 6, 7], rng = random.new(seed)
+  rng.shuffle(edit order)
+
+  var text = line_of(heading.trim().split(',').map(name => copy name), order)
+  var listed = List<Wire>()
+  for number, wire in drawn {
+    listed.push(listable(number, wire))
+    text.add(line_of(cells_of(listed[number]), order))
+    if rng.below(4) == 0 { text.add(",,,,,,,\n\n") }
+  }
+
+  expect parse(text) == listed
 }
