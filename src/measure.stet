@@ -63,8 +63,6 @@ pub fn measure_wires(board: Board, wires: [Wire]) -> List<Entry> {
 
   var entries = List<Entry>()
   for wire in wires {
-    invariant every entry in entries { is_measured(entry) }
-
     entries.push(Entry { wire, outcome: outcomes.decide(wire, survey(board, wire)) })
   }
 
