@@ -34,5 +34,7 @@
 - The layout file is read once, and after a crash the module loads those same contents again.
   Editing the file during a run changes nothing.
 - Each crash is reported on standard error. The list is only printed once it's complete.
+- Whatever the Python module prints goes to standard error, and never into the list.
+- A module that hangs is waited for, with no time limit.
 - A segment length of zero or less stops the run at once. One that isn't an integer, such as
   `True` or `500.0`, or an exception in the module, is treated as a crash.

@@ -26,11 +26,12 @@ tmp/main.foreign beside the program.
 |-|-|
 | 0 | Every wire has a length. |
 | 1 | The list is printed, but some wires were refused. |
-| 2 | A file or the command line has a mistake, or Python died as it first started. No list is printed. |
+| 2 | A file or the command line has a mistake, or Python couldn't start. No list is printed. |
 | 3 | The Python module kept dying or gave an impossible answer, or the list couldn't be written. |
 | 101 | Python died as it was first handed the layout, or cutlist has a bug. No list is printed. |
 
-If Python dies in a run's first moments, with 2 or 101, nothing has been measured yet. Run it again.
+Python can't be replaced in a run's first moments, so a death as it first starts gives 2, and one as
+it's first handed the layout gives 101. Nothing has been measured by then, so run it again.
 
 ## The two files
 Both are UTF-8, and every number is in whole millimetres.
@@ -50,18 +51,32 @@ each straight run between two of them. A line that starts with `#` is a comment.
 | `loops` | Its service loops, such as `100` or `100+50`. Only this cell may be empty |
 
 ## What's proved
-The proofs take the wire list as it was read, and the Python module's answers as they came.
-- A cut length is the smallest multiple of 5 mm at or above the sum of the segments, both
-  allowances and the loops.
-- A wire never gets a length if the module says that one of its nodes or segments is missing, and
-  the refusal names one that it said was missing. Every other wire gets a length, unless that
-  would overflow a 64-bit number.
-- Each wire has one outcome, and grouping keeps it: with its length under its own gauge, or among
-  the refused.
+The proofs run from the wires as they were read to the list that's handed to the code that lays it
+out as text. They take the Python module's answers as they came.
+- The module is handed the layout file's contents, and each wire's outcome comes from a whole
+  answer about that wire's own route, however many crashes came between.
+- Each length in the list is the smallest multiple of 5 mm at or above the sum of that wire's
+  segments, both allowances and the loops.
+- A wire never gets a length if the module says that one of its nodes or segments is missing. The
+  refusal names the first missing node, or else the first missing segment. Every other wire gets a
+  length, unless that would overflow a 64-bit number.
+- Each wire is in the list once: with its length under its own gauge, or among the refused. Within
+  each group they're in the planner's order.
+- Apart from `--help`, the command prints that list's text once, or nothing. If it's written, the
+  exit code is 0 with no refusals and 1 with some. If it can't be made or written, the code is 2 or 3.
+
+The proofs don't say that a run finishes, or when it may give up, and they don't cover exit code 101.
 
 **Checked on every call:** the module answers for each node and segment of the route, and each
-length is a positive whole number. Any other answer is never used.
+length is a positive whole number, and not a float, a string or a bool. Any other answer is never
+used. A wrong length that's positive and whole can't be told from a right one.
 
-**Only tested:** reading both files, the Python module's geometry, asking it about the right route,
-printing the list, and recovering from a crash. test/crashes.py kills the real Python process at
-each stage of a run of 50,000 wires, and compares the lists byte for byte.
+**Only tested:**
+- Reading both files, and the Python module's geometry.
+- Laying the list out as text, and the order of its gauges. The printed lists of generated harnesses
+  are compared with a plain model's.
+- That a run carries on after a crash, and prints the same list. test/crashes.py kills the real
+  Python process during a run of 50,000 wires. test/deaths.py has it die as it starts, is handed the
+  layout, loads, measures and closes, and has its replacement die too.
+- That a module whose answers fail those checks stops the run with no list. test/wrong_answers.py
+  alters the real module to give such answers.
