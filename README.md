@@ -72,7 +72,7 @@ length is a positive whole number, and not a float, a string or a bool. Any othe
 used. A wrong length that's positive and whole can't be told from a right one.
 
 **Only tested:**
-- Reading both files, and the Python module's geometry.
+- Reading both files, the Python module's geometry, and src/board.py, which passes it each route.
 - Laying the list out as text, and the order of its gauges. The printed lists of generated harnesses
   are compared with a plain model's.
 - That a run carries on after a crash, and prints the same list. test/crashes.py kills the real
