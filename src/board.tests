@@ -83,3 +83,7 @@ test "a damaged layout is loaded or refused, without a crash" (position: u16, by
   bytes[Int(position) % bytes.size] = byte
   _ = complaint(bytes)
 }
+
+test "a no-break space isn't part of a node's name" {
+  expect segments("node A\u{a0} 0 0\nnode B 0 7\nsegment A\u{a0} B", ["A", "B"]) == [7]
+}

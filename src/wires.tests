@@ -140,3 +140,10 @@ test "every wire is read back, whatever the order of the columns" (drawn: List<W
 
   expect parse(text) == listed
 }
+
+test "a no-break space is dropped like any other" {
+  expect parse(heading + "W1,20 AWG\u{a0},A\u{a0}B C\u{a0},J1,25,J2,0,100+50\n") == [first_wire]
+  expect complaint(heading + "W1,20,A B,J1,1,J2,1,\nW1\u{a0},20,A B,J1,1,J2,1,\n")
+    == "3: wire W1 is already on line 2"
+  expect complaint(heading + "W1,\u{a0},A B,J1,1,J2,1,\n") == "2: gauge is empty"
+}
