@@ -56,6 +56,28 @@ test "refused wires are named, and the rest are still cut" with scenarios {
   })
 }
 
+// Unicode's white space, apart from the two characters that end a line.
+const spaces = "\t\u{b}\u{c} \u{85}\u{a0}\u{1680}\u{2000}\u{2001}\u{2002}\u{2003}\u{2004}\u{2005}"
+  + "\u{2006}\u{2007}\u{2008}\u{2009}\u{200a}\u{2028}\u{2029}\u{202f}\u{205f}\u{3000}"
+
+// Puts this space in place of each plain one, and around every line and cell.
+fn spaced(text: Str, space: Char) -> Text {
+  text.lines().map(line => " {line.replace(",", " , ")} \n".replace(" ", "{space}")).join("")
+}
+
+test "the kind of space in either file makes no difference" with scenarios {
+  space = each(spaces.char_list())
+  rows = "W1,20,A B C,J1,25,J2,30,100 + 50\n,,,,,,,\nW2,20,B A,S1,0,J1,25,\nW3,20,A X,J1,0,J2,0,\n"
+  with_wires(rows, () => {
+    plain = run_command("board wires")
+    expect plain.stderr == "cutlist: refused 1 wire\n"
+
+    write_file("board", spaced("# A comment.\n\n" + layout, space))
+    write_file("wires", spaced(heading + rows, space))
+    expect run_command("board wires") == plain
+  })
+}
+
 fn rejection(message: Str) -> CommandResult {
   CommandResult { exit_code: 2, stderr: "cutlist: {message}\n" }
 }
