@@ -28,6 +28,7 @@
 - A mistake in the wire list's format rejects the whole file, and the first one is reported.
 - Node names, wire names and gauges are compared exactly, so `20` and `20 AWG` are two groups.
   Headings may be in any case, and spaces around a cell are dropped.
+- In both files, any of Unicode's spaces counts as a space, such as a no-break one.
 - Gauges come in the order of their first wire to cut, and wires in the planner's order.
 - A refusal names one fault: the first unknown node, or else the first pair that no segment joins.
 - A connector's name is only a label. It isn't looked up on the board.

@@ -81,10 +81,11 @@ def load(file):
 
 
 def _words(line):
-    if line.lstrip().startswith(b"#"):
+    # A comment may be in any encoding.
+    if line.decode("utf-8", "replace").lstrip().startswith("#"):
         return []
     try:
-        return [word.decode("utf-8") for word in line.split()]
+        return line.decode("utf-8").split()
     except UnicodeDecodeError:
         raise ValueError("the line isn't UTF-8") from None
 

@@ -87,3 +87,5 @@ test "a damaged layout is loaded or refused, without a crash" (position: u16, by
 test "a no-break space isn't part of a node's name" {
   expect segments("node A\u{a0} 0 0\nnode B 0 7\nsegment A\u{a0} B", ["A", "B"]) == [7]
 }
+
+test "a comment needn't be UTF-8" { expect complaint(concat(["# 0.5 mm", [0xb2]])) == "nothing" }

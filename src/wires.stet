@@ -1,5 +1,6 @@
 // Reads the planner's wire list, a CSV file with a row for each wire.
 import csv
+import unicode
 import ./lengths { Millimetres }
 
 pub type Route = List<Text> where it.size > 0
@@ -30,7 +31,7 @@ pub fn parse(text: Str) -> List<Wire> {
 
 fn read_rows(text: Str) -> List<Wire> {
   var rows = csv.named_reader(text, ',')
-  rows.rename_columns(name => name.trim().lower_ascii())
+  rows.rename_columns(name => unicode.trim(name).lower_ascii())
   if columns.first_where(column => not rows.names.has(column)) is some(missing) {
     fail BadWireList { line: 1, reason: "there's no column named {missing}" }
   }
@@ -64,7 +65,7 @@ fn read_wire(row: csv.Reader) -> Wire {
 }
 
 fn read_route(row: csv.Reader) -> Route {
-  nodes: List<Text> = cell(row, "route").words().map(node => copy node)
+  nodes: List<Text> = unicode.words(cell(row, "route")).map(node => copy node)
   Route.of(nodes) else fail mistake(row, "route is empty")
 }
 
@@ -81,7 +82,7 @@ fn read_loops(row: csv.Reader) -> List<Millimetres> {
   if text.is_empty() { return [] }
 
   text.split('+').map(length => {
-    parse_length(length.trim())
+    parse_length(unicode.trim(length))
       else fail mistake(row, "loops must be whole millimetres, such as 100 or 100+50")
   })
 }
@@ -95,7 +96,7 @@ fn filled_cell(row: csv.Reader, column: Str) -> Text {
 }
 
 fn cell(row: csv.Reader, column: Str) -> Text {
-  (row.get(column) else panic("the heading has every column")).trim()
+  unicode.trim(row.get(column) else panic("the heading has every column"))
 }
 
 fn mistake(row: csv.Reader, take reason: Text) -> BadWireList {

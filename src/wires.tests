@@ -103,7 +103,7 @@ fn listable(number: Int, wire: Wire) -> Wire {
     ..wire,
     name: "#{number} {wire.name}.",
     gauge: "({wire.gauge})",
-    route: wire.route.map(node => "N{node.words().list().join("_")}"),
+    route: wire.route.map(node => "N{unicode.words(node).join("_")}"),
     from: End { ..wire.from, connector: "({wire.from.connector})" },
     to: End { ..wire.to, connector: "({wire.to.connector})" },
   }
