@@ -39,6 +39,10 @@ test "a column can't be given twice" {
   expect parse(heading.replace("loops", "loops,Loops")) fails BadWireList { line: 1, .. }
 }
 
+test "two columns that are ignored may share a name" {
+  expect parse(heading.trim() + ",Pin,Pin\nW1,20 AWG,A B C,J1,25,J2,0,100+50,3,7\n") == [first_wire]
+}
+
 test "only the loops may be empty" {
   expect complaint(heading + ",20,A B,J1,1,J2,1,") == "2: wire is empty"
   expect complaint(heading + "W1,,A B,J1,1,J2,1,") == "2: gauge is empty"
