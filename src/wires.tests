@@ -36,7 +36,10 @@ test "every column is required" {
 }
 
 test "a column can't be given twice" {
-  expect parse(heading.replace("loops", "loops,Loops")) fails BadWireList { line: 1, .. }
+  column = each(heading.trim().split(',').list())
+  again = each(copy column, " {column.upper_ascii()}")
+  expect parse("{again},{heading}") fails BadWireList { line: 1, .. }
+  expect parse("{heading.trim()},{again}") fails BadWireList { line: 1, .. }
 }
 
 test "two columns that are ignored may share a name" {
@@ -130,16 +133,30 @@ fn line_of(cells: [Text], order: [Int]) -> Text {
   order.map(column => "\"{cells[column].replace("\"", "\"\"")}\"").join(",") + "\n"
 }
 
-test "every wire is read back, whatever the order of the columns" (drawn: List<Wire>, seed: u32) {
-  var order: List<Int> = [0, 1, 2, 3, 4, 5, 6, 7], rng = random.new(seed)
+// Headings of columns that aren't read. There are few, so that they often repeat.
+table OtherColumn | title: Str {
+  pin             | "Pin"
+  spaced_pin      | " pin "
+  near_miss       | "wire colour"
+  untitled        | ""
+}
+
+test "every wire is read back, whatever the other columns and their order" (
+  drawn: List<Wire>,
+  others: List<(OtherColumn, Text)>,
+  seed: u32,
+) {
+  titles =
+    heading.trim().split(',').map(name => copy name) + others.map(other => copy other.0.title)
+  var order = List.filled_by(titles.size, column => column), rng = random.new(seed)
   rng.shuffle(edit order)
 
-  var text = line_of(heading.trim().split(',').map(name => copy name), order)
+  var text = line_of(titles, order)
   var listed = List<Wire>()
   for number, wire in drawn {
     listed.push(listable(number, wire))
-    text.add(line_of(cells_of(listed[number]), order))
-    if rng.below(4) == 0 { text.add(",,,,,,,\n\n") }
+    text.add(line_of(cells_of(listed[number]) + others.map(other => other.1), order))
+    if rng.below(4) == 0 { text.add(",".repeat(titles.size - 1) + "\n\n") }
   }
 
   expect parse(text) == listed
