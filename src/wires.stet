@@ -23,6 +23,8 @@ const columns: List<Text> = [
   "wire", "gauge", "route", "from", "from_allowance", "to", "to_allowance", "loops",
 ]
 
+type Row { line: Int, headings: [Text], cells: [Text] } where cells.size == headings.size
+
 pub fn parse(text: Str) -> List<Wire> {
   read_rows(text) catch csv.ParseError(e) {
     fail BadWireList { line: e.line, reason: "{e.kind.message()}" }
@@ -30,30 +32,46 @@ pub fn parse(text: Str) -> List<Wire> {
 }
 
 fn read_rows(text: Str) -> List<Wire> {
-  var rows = csv.named_reader(text, ',')
-  rows.rename_columns(name => unicode.trim(name).lower_ascii())
-  if columns.first_where(column => not rows.names.has(column)) is some(missing) {
-    fail BadWireList { line: 1, reason: "there's no column named {missing}" }
-  }
+  // csv.named_reader would refuse any repeated heading, even that of a column that's ignored.
+  var rows = csv.reader(text, ',')
+  headings = read_headings(edit rows)
 
   var wires = List<Wire>(), first_lines = Map<Text, Int>()
   while rows.next() {
+    if rows.row.size != headings.size {
+      fail csv.ParseError { line: rows.line, kind: :wrong_cell_count }
+    }
+
     // A spreadsheet saves a blank row as a line of commas.
     if rows.row.all(cell => cell.is_blank()) { continue }
 
-    wire = read_wire(rows)
+    row = Row { line: rows.line, headings, cells: rows.row }
+    wire = read_wire(row)
     if first_lines.get(wire.name) is some(line) {
-      fail mistake(rows, "wire {wire.name} is already on line {line}")
+      fail mistake(row, "wire {wire.name} is already on line {line}")
     }
 
-    first_lines[wire.name] = rows.line
+    first_lines[wire.name] = row.line
     wires.push(wire)
   }
 
   wires
 }
 
-fn read_wire(row: csv.Reader) -> Wire {
+fn read_headings(edit rows: csv.Reader) -> List<Text> {
+  headings = if rows.next() { rows.row.map(name => unicode.trim(name).lower_ascii()) } else { [] }
+  for column in columns {
+    match headings.count(heading => heading == column) {
+      0 => fail BadWireList { line: 1, reason: "there's no column named {column}" }
+      1 => {}
+      else => fail BadWireList { line: 1, reason: "there's more than one column named {column}" }
+    }
+  }
+
+  headings
+}
+
+fn read_wire(row: Row) -> Wire {
   Wire {
     name: filled_cell(row, "wire"),
     gauge: filled_cell(row, "gauge"),
@@ -64,12 +82,12 @@ fn read_wire(row: csv.Reader) -> Wire {
   }
 }
 
-fn read_route(row: csv.Reader) -> Route {
+fn read_route(row: Row) -> Route {
   nodes: List<Text> = unicode.words(cell(row, "route")).map(node => copy node)
   Route.of(nodes) else fail mistake(row, "route is empty")
 }
 
-fn read_end(row: csv.Reader, connector_column: Str, allowance_column: Str) -> End {
+fn read_end(row: Row, connector_column: Str, allowance_column: Str) -> End {
   connector = filled_cell(row, connector_column)
   allowance = parse_length(filled_cell(row, allowance_column))
     else fail mistake(row, "{allowance_column} must be whole millimetres, such as 25")
@@ -77,7 +95,7 @@ fn read_end(row: csv.Reader, connector_column: Str, allowance_column: Str) -> En
 }
 
 // Loops are joined by + and not by spaces, so that 1 200 can't be read as 201 mm.
-fn read_loops(row: csv.Reader) -> List<Millimetres> {
+fn read_loops(row: Row) -> List<Millimetres> {
   text = cell(row, "loops")
   if text.is_empty() { return [] }
 
@@ -89,16 +107,15 @@ fn read_loops(row: csv.Reader) -> List<Millimetres> {
 
 fn parse_length(text: Str) -> Millimetres? { Millimetres.of(try text.parse_digits(10)) }
 
-fn filled_cell(row: csv.Reader, column: Str) -> Text {
+fn filled_cell(row: Row, column: Str) -> Text {
   text = cell(row, column)
   if text.is_empty() { fail mistake(row, "{column} is empty") }
   text
 }
 
-fn cell(row: csv.Reader, column: Str) -> Text {
-  unicode.trim(row.get(column) else panic("the heading has every column"))
+fn cell(row: Row, column: Str) -> Text {
+  at = row.headings.find(column) else panic("the heading has every column")
+  unicode.trim(row.cells[at])
 }
 
-fn mistake(row: csv.Reader, take reason: Text) -> BadWireList {
-  BadWireList { line: row.line, reason }
-}
+fn mistake(row: Row, take reason: Text) -> BadWireList { BadWireList { line: row.line, reason } }
