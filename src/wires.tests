@@ -168,3 +168,10 @@ test "a no-break space is dropped like any other" {
     == "3: wire W1 is already on line 2"
   expect complaint(heading + "W1,\u{a0},A B,J1,1,J2,1,\n") == "2: gauge is empty"
 }
+
+test "blank rows may come before the headings" {
+  expect complaint("\n\n" + heading.replace("loops", "loop")) == "3: there's no column named loops"
+  expect parse(",,,,,,,\n" + heading + "W1,20 AWG,A B C,J1,25,J2,0,100+50\n") == [first_wire]
+}
+
+test "a line of spaces is a blank row" { expect parse(heading + "  \n").is_empty() }
