@@ -175,3 +175,35 @@ test "blank rows may come before the headings" {
 }
 
 test "a line of spaces is a blank row" { expect parse(heading + "  \n").is_empty() }
+
+// A blank row, as the number of spaces in each of its cells.
+type Spaces = Int where 0 <= it <= 2
+type BlankRow = List<Spaces>
+
+test "blank rows change nothing but the line numbers" (blanks: [List<BlankRow>; 4]) {
+  (headings, second_wire) = each(
+    (heading, "W2,20,A B,J1,1,J2,1,\n"),
+    (heading, "W2,,A B,J1,1,J2,1,\n"),
+    (heading, "W2,20\n"),
+    (heading.replace("loops", "loop"), ""),
+    (heading.replace("loops", "loops,loops"), ""),
+  )
+  lines: List<Text> = [headings, "W1,20,A B,J1,1,J2,1,\n", second_wire, ""]
+
+  var padded = "", new_numbers = List<Int>()
+  for at, line in lines {
+    for row in blanks[at] {
+      padded.add(row.map(count => " ".repeat(count)).join(",") + "\n")
+    }
+
+    new_numbers.push(padded.count("\n") + 1)
+    padded.add(line)
+  }
+
+  wires = parse(lines.join("")) catch e {
+    expect complaint(padded) == "{new_numbers[e.line - 1]}: {e.reason}"
+    return
+  }
+
+  expect parse(padded) == wires
+}
