@@ -26,6 +26,7 @@
 - A layout is rejected for a node that's named twice, a segment to an unknown node, a segment of no
   length, or a coordinate of over 18 digits. A segment that's listed twice counts once.
 - A mistake in the wire list's format rejects the whole file, and the first one is reported.
+- Blank rows are skipped, even above the headings. Any other row needs a cell for each heading.
 - Node names, wire names and gauges are compared exactly, so `20` and `20 AWG` are two groups.
   Headings may be in any case, and spaces around a cell are dropped.
 - In both files, any of Unicode's spaces counts as a space, such as a no-break one.

@@ -37,13 +37,10 @@ fn read_rows(text: Str) -> List<Wire> {
   headings = read_headings(edit rows)
 
   var wires = List<Wire>(), first_lines = Map<Text, Int>()
-  while rows.next() {
+  while next_filled_row(edit rows) {
     if rows.row.size != headings.size {
       fail csv.ParseError { line: rows.line, kind: :wrong_cell_count }
     }
-
-    // A spreadsheet saves a blank row as a line of commas.
-    if rows.row.all(cell => cell.is_blank()) { continue }
 
     row = Row { line: rows.line, headings, cells: rows.row }
     wire = read_wire(row)
@@ -58,13 +55,23 @@ fn read_rows(text: Str) -> List<Wire> {
   wires
 }
 
+// A spreadsheet saves a blank row as a line of commas, which the reader doesn't skip.
+fn next_filled_row(edit rows: csv.Reader) -> Bool {
+  while rows.next() {
+    if not rows.row.all(cell => cell.is_blank()) { return true }
+  }
+
+  false
+}
+
 fn read_headings(edit rows: csv.Reader) -> List<Text> {
-  headings = if rows.next() { rows.row.map(name => unicode.trim(name).lower_ascii()) } else { [] }
+  (line, titles) = if next_filled_row(edit rows) { (rows.line, rows.row) } else { (1, []) }
+  headings = titles.map(title => unicode.trim(title).lower_ascii())
   for column in columns {
     match headings.count(heading => heading == column) {
-      0 => fail BadWireList { line: 1, reason: "there's no column named {column}" }
+      0 => fail BadWireList { line, reason: "there's no column named {column}" }
       1 => {}
-      else => fail BadWireList { line: 1, reason: "there's more than one column named {column}" }
+      else => fail BadWireList { line, reason: "there's more than one column named {column}" }
     }
   }
 
