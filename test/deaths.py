@@ -91,3 +91,16 @@ def fail_once(board, start, end):
 formgeom.Formboard.add_segment = fail_once
 """)
 assert (code, printed) == (1, CUT_LIST) and "Board.load failed: MemoryError" in log, (code, printed, log)
+
+# Nor must a board that an exception left damaged while a wire was being measured.
+code, printed, log = build.run("""
+real_length = formgeom.Formboard.segment_length
+
+def fail_once(board, start, end):
+    formgeom.Formboard.segment_length = real_length
+    board._lengths.clear()
+    raise MemoryError
+
+formgeom.Formboard.segment_length = fail_once
+""")
+assert (code, printed) == (1, CUT_LIST) and "Board.survey failed: MemoryError" in log, (code, printed, log)
