@@ -104,3 +104,30 @@ def fail_once(board, start, end):
 formgeom.Formboard.segment_length = fail_once
 """)
 assert (code, printed) == (1, CUT_LIST) and "Board.survey failed: MemoryError" in log, (code, printed, log)
+
+# Whichever call into the board raises, and whatever it raises, that board is never asked again.
+FAIL_ONCE = """
+import itertools
+calls = itertools.count()
+
+def failing(method):
+    def call(board, *arguments):
+        if hasattr(board, "is_damaged"):
+            print("asked a damaged board")
+        if next(calls) == {at}:
+            board.is_damaged = True
+            raise {exception}("on cue")
+        return method(board, *arguments)
+    return call
+
+for name, method in list(vars(formgeom.Formboard).items()):
+    if not name.startswith("_"):
+        setattr(formgeom.Formboard, name, failing(method))
+"""
+
+# A run adds 3 nodes and 2 segments, and then asks about 7 nodes and 4 segments.
+for at in range(16):
+    for exception in ["RuntimeError", "SystemExit"]:
+        code, printed, log = build.run(FAIL_ONCE.format(at=at, exception=exception))
+        assert (code, printed) == (1, CUT_LIST), (at, exception, code, printed, log)
+        assert f"{exception}: on cue" in log and "damaged board" not in log, (at, exception, log)
