@@ -39,4 +39,5 @@
 - Whatever the Python module prints goes to standard error, and never into the list.
 - A module that hangs is waited for, with no time limit.
 - A segment length of zero or less stops the run at once. One that isn't an integer, such as
-  `True` or `500.0`, or an exception in the module, is treated as a crash.
+  `True` or `500.0`, is asked for again, and uses up one of the ten tries.
+- An exception in the module is treated as a crash, so the board is loaded again.

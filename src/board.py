@@ -26,11 +26,20 @@ class Board:
 
     def survey(self, route):
         self.load()
-        segments = [self._formboard.segment_length(start, end) for start, end in pairwise(route)]
+        try:
+            return _survey(self._formboard, route)
+        except BaseException:
+            # The process lives on, but the board may be damaged, so the next call loads it again.
+            self._formboard = None
+            raise
 
-        # Stet refuses whatever isn't an integer, but Python counts a bool as one, so True would
-        # cross as 1 mm.
-        if bool in map(type, segments):
-            raise TypeError("a segment's length must be an integer, and not a bool")
 
-        return Survey(on_board=[self._formboard.has_node(node) for node in route], segments=segments)
+def _survey(formboard, route):
+    segments = [formboard.segment_length(start, end) for start, end in pairwise(route)]
+
+    # Stet refuses whatever isn't an integer, but Python counts a bool as one, so True would cross
+    # as 1 mm.
+    if bool in map(type, segments):
+        raise TypeError("a segment's length must be an integer, and not a bool")
+
+    return Survey(on_board=[formboard.has_node(node) for node in route], segments=segments)
