@@ -13,6 +13,9 @@ pub fn cut_length(parts: [Millimetres]) -> Millimetres? {
   claim (result is none) == (parts.sum() > longest_cut)
   claim if result is some(cut) { cut % 5 == 0 and cut - 5 < parts.sum() <= cut }
 
+  // It's only none where an Int couldn't hold the length, whatever `longest_cut` says.
+  claim if result is none { parts.sum() > Int.max_value() - Int.max_value() % 5 }
+
   var raw: Millimetres = 0
   for part in parts {
     if part > longest_cut - raw { return none }
