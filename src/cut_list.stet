@@ -32,6 +32,9 @@ pub fn CutList.new(entries: [Entry]) -> CutList {
 
   claim result.refused == entries.filter_map(as_refused)
 
+  // A gauge is only listed if it has a wire to cut.
+  claim every _, group in result.by_gauge { not group.is_empty() }
+
   // Only a wire that was given a length is listed with one, and only a refused one as refused.
   claim every _, group in result.by_gauge {
     every cut in group {
