@@ -9,6 +9,16 @@
   started and been handed the layout, before it loads any of it. A death before then can't be
   caught, and ends the run with no list: with exit code 2 as it starts, or 101 as it's handed the
   layout. A process that replaces a dead one may die at either point, and is replaced in turn.
+- **Should a module that hangs be given up on?** It's waited for with no limit and no message, since
+  the spec gives no time. Killing the Python process lets the run carry on.
+- **Should a route have to end at its connectors?** A connector's name is only a label, and isn't
+  looked up on the board. So a wire from J1 to J2 whose route stops at B1 is cut short, with no
+  warning. Checking would need every connector to be named after its node.
+- **Should a wire list have to end with a line break?** It needn't, as in any CSV file. So a file
+  that's cut off within its last cell, or between rows, is read as it stands: `100` may become `10`.
+- **Should names that look alike be the same name?** They're compared exactly. So `20 AWG` with a
+  no-break space inside is a gauge of its own, and a node's name that holds an invisible mark, or
+  spells an accent another way than the layout does, is refused as not on the board.
 
 ## What must always hold
 1. No wire is cut short. Its cut length is at least its segments, both allowances and its loops.
@@ -32,12 +42,10 @@
 - In both files, any of Unicode's spaces counts as a space, such as a no-break one.
 - Gauges come in the order of their first wire to cut, and wires in the planner's order.
 - A refusal names one fault: the first unknown node, or else the first pair that no segment joins.
-- A connector's name is only a label. It isn't looked up on the board.
 - The layout file is read once, and after a crash the module loads those same contents again.
   Editing the file during a run changes nothing.
 - Each crash is reported on standard error. The list is only printed once it's complete.
 - Whatever the Python module prints goes to standard error, and never into the list.
-- A module that hangs is waited for, with no time limit.
 - A segment length of zero or less stops the run at once. One that isn't an integer, such as
   `True` or `500.0`, is asked for again, and uses up one of the ten tries.
 - An exception in the module is treated as a crash, so the board is loaded again.

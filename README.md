@@ -28,7 +28,7 @@ tmp/main.foreign beside the program.
 | 1 | The list is printed, but some wires were refused. |
 | 2 | A file or the command line has a mistake, or Python couldn't start. No list is printed. |
 | 3 | The Python module kept dying or gave an impossible answer, or the list couldn't be written. |
-| 101 | Python died as it was first handed the layout, or cutlist has a bug. No list is printed. |
+| 101 | Python died as it was first handed the layout, the helper process that restarts Python was killed, or cutlist has a bug. No list is printed. |
 
 Python can't be replaced in a run's first moments, so a death as it first starts gives 2, and one as
 it's first handed the layout gives 101. Nothing has been measured by then, so run it again.
@@ -39,7 +39,7 @@ Both are UTF-8, and every number is in whole millimetres.
 **The layout** has a line `node NAME X Y` for each peg or branch point, and `segment NAME NAME` for
 each straight run between two of them. A line that starts with `#` is a comment.
 
-**The wire list** is a CSV file with these columns, in any order. Others are ignored.
+**The wire list** is a CSV file with these columns, once each and in any order. Others are ignored.
 
 | Column | Holds |
 |-|-|
@@ -61,11 +61,12 @@ out as text. They take the Python module's answers as they came.
   refusal names the first missing node, or else the first missing segment. Every other wire gets a
   length, unless that would overflow a 64-bit number.
 - Each wire is in the list once: with its length under its own gauge, or among the refused. Within
-  each group they're in the planner's order.
+  each group they're in the planner's order, and no gauge is listed without a wire.
 - Apart from `--help`, the command prints that list's text once, or nothing. If it's written, the
   exit code is 0 with no refusals and 1 with some. If it can't be made or written, the code is 2 or 3.
 
-The proofs don't say that a run finishes, or when it may give up, and they don't cover exit code 101.
+The proofs don't say that a run finishes, or when it may give up. They don't cover exit code 101,
+or the code for a wrong command line.
 
 **Checked on every call:** the module answers for each node and segment of the route, and each
 length is a positive whole number, and not a float, a string or a bool. Any other answer is never
@@ -77,6 +78,7 @@ used. A wrong length that's positive and whole can't be told from a right one.
   are compared with a plain model's.
 - That a run carries on after a crash, and prints the same list. test/crashes.py kills the real
   Python process during a run of 50,000 wires. test/deaths.py has it die as it starts, is handed the
-  layout, loads, measures and closes, and has its replacement die too.
+  layout, loads, measures and closes, and has its replacement die too. It also has each call into
+  the board raise an exception.
 - That a module whose answers fail those checks stops the run with no list. test/wrong_answers.py
   alters the real module to give such answers.
