@@ -6,6 +6,7 @@ Every run that finishes has to print the list that's worked out here from the sp
 
 import os
 import random
+import re
 import signal
 import subprocess
 import time
@@ -13,6 +14,12 @@ from pathlib import Path
 
 PROGRAM = os.environ["PROGRAM"]
 NODES, WIRES = 100_000, 50_000
+
+# Scripts get a development build, whose runtime logs this if a step happens to take over 100 ms.
+SLOW_STEP_NOTICE = re.compile(
+    r"^A task has held its core for .*\n(?:  .*\n|in a task whose parent is at\n)*|^It kept that core for .*\n",
+    re.MULTILINE,
+)
 
 
 def make_harness():
@@ -118,7 +125,7 @@ class Run:
             time.sleep(0.001)
 
     def finish(self):
-        return self.process.wait(), Path("out").read_bytes(), Path("err").read_text()
+        return self.process.wait(), Path("out").read_bytes(), SLOW_STEP_NOTICE.sub("", Path("err").read_text())
 
 
 signal.alarm(300)
