@@ -24,17 +24,17 @@ class Board:
         except formgeom.LayoutError as error:
             raise BadLayout(error.line, error.reason) from None
 
-    def survey(self, route):
+    def survey(self, route, from_connector, to_connector):
         self.load()
         try:
-            return _survey(self._formboard, route)
+            return _survey(self._formboard, route, from_connector, to_connector)
         except BaseException:
             # The process lives on, but the board may be damaged, so the next call loads it again.
             self._formboard = None
             raise
 
 
-def _survey(formboard, route):
+def _survey(formboard, route, from_connector, to_connector):
     segments = [formboard.segment_length(start, end) for start, end in pairwise(route)]
 
     # Stet refuses whatever isn't an integer, but Python counts a bool as one, so True would cross
@@ -42,4 +42,9 @@ def _survey(formboard, route):
     if bool in map(type, segments):
         raise TypeError("a segment's length must be an integer, and not a bool")
 
-    return Survey(on_board=[formboard.has_node(node) for node in route], segments=segments)
+    return Survey(
+        on_board=[formboard.has_node(node) for node in route],
+        segments=segments,
+        from_is_node=formboard.has_node(from_connector),
+        to_is_node=formboard.has_node(to_connector),
+    )

@@ -11,8 +11,8 @@ const layout = """
   segment C B
   """
 
-fn survey_of(text: Str, route: [Text]) -> Survey {
-  :ok(survey) = Board.open(text).survey(route) else panic("the layout is valid")
+fn survey_of(text: Str, route: [Text], from: Str = "J1", to: Str = "J2") -> Survey {
+  :ok(survey) = Board.open(text).survey(route, from, to) else panic("the layout is valid")
   survey
 }
 
@@ -36,8 +36,22 @@ test "a segment that's listed twice counts once" {
 }
 
 test "a survey shows unknown nodes and missing segments" {
-  expect survey_of(layout, ["island", "A", "A", "B", "b"])
-    == Survey { on_board: [true, true, true, true, false], segments: [none, none, 500, none] }
+  expect survey_of(layout, ["island", "A", "A", "B", "b"]) == Survey {
+    on_board: [true, true, true, true, false],
+    segments: [none, none, 500, none],
+    from_is_node: false,
+    to_is_node: false,
+  }
+}
+
+test "a survey says which connectors have exactly a node's name, on the route or not" {
+  node = each("A", "C", "island")
+  label = each("S1", "a", "A B", "A\u{200b}", "A\u{0}")
+  forward = survey_of(layout, ["A", "B"], node, label)
+  expect forward.from_is_node and not forward.to_is_node
+
+  backward = survey_of(layout, ["A", "B"], label, node)
+  expect backward.to_is_node and not backward.from_is_node
 }
 
 test "a segment's length is the least whole number that reaches" (x: i32, y: i32) {

@@ -21,8 +21,7 @@ const some_refused: u8 = 1
 const bad_input: u8 = 2
 const no_list: u8 = 3
 
-// The list is made of just these wires, each with the outcome that its own route's survey calls
-// for.
+// The list is made of just these wires, each with the outcome that its own survey calls for.
 spec fn is_list_for(list: CutList, planned: [Wire]) -> Bool {
   any measure.measure_wires(_, _) returned entries {
     entries.size == planned.size

@@ -1,4 +1,4 @@
-// Asks the Python module about each wire's route, and asks again if it dies.
+// Asks the Python module about each wire's route and connectors, and asks again if it dies.
 import reopen
 import runtime
 import tasks
@@ -22,10 +22,13 @@ pub data GeometryFailed { trouble: Trouble, wire: Text? }
 // `Board.open` leaves the loading for later.
 pub fn open_board(layout: [u8]) -> Board { reopen.after_crash(() => Board.open(layout)) }
 
-// The module was asked about this wire's own route, and the outcome is what its answer calls for.
+// The module was asked about this wire's own route and connectors, and the outcome is what its
+// answer calls for.
 pub spec fn is_measured(entry: Entry) -> Bool {
-  any Geometry.survey(_, route) returned :ok(answer) {
+  any Geometry.survey(_, route, from, to) returned :ok(answer) {
     route == entry.wire.route
+      and from == entry.wire.from.connector
+      and to == entry.wire.to.connector
       and answer.is_possible_for(route)
       and entry.outcome == outcomes.decide(entry.wire, answer)
   }
@@ -34,8 +37,10 @@ pub spec fn is_measured(entry: Entry) -> Bool {
 // The module found this wire's whole route, and the length is the least multiple of 5 mm that
 // covers it.
 pub spec fn is_right_length(wire: Wire, length: Int) -> Bool {
-  any Geometry.survey(_, route) returned :ok(answer) {
+  any Geometry.survey(_, route, from, to) returned :ok(answer) {
     route == wire.route
+      and from == wire.from.connector
+      and to == wire.to.connector
       and outcomes.is_on_board(answer)
       and length % 5 == 0
       and length - 5 < outcomes.raw_length(wire, answer) <= length
@@ -79,7 +84,7 @@ fn load(board: Board) {
 }
 
 fn survey(board: Board, wire: Wire) -> Survey {
-  match ask(wire.name, () => board.survey(wire.route)) {
+  match ask(wire.name, () => board.survey(wire.route, wire.from.connector, wire.to.connector)) {
     :ok(answer) => answer
 
     // The same bytes have already loaded, so they can't have a mistake after a crash.

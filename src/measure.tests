@@ -39,9 +39,9 @@ Crashing is Geometry {
     board.load()
   }
 
-  fn survey(self, board: Board, route: [Text]) -> Geometry.survey {
+  fn survey(self, board: Board, route: [Text], from: Str, to: Str) -> Geometry.survey {
     if Crashes.next() { panic("the module died") }
-    board.survey(route)
+    board.survey(route, from, to)
   }
 }
 
@@ -78,14 +78,18 @@ test "a module that keeps dying as it loads stops the run" {
   expect measured_despite([10]) fails GeometryFailed { trouble: :keeps_failing, wire: none }
 }
 
+fn answer(on_board: List<Bool>, segments: List<Int?>) -> Geometry.survey {
+  :ok(Survey { on_board, segments, from_is_node: false, to_is_node: false })
+}
+
 test "an impossible answer stops the run" {
   sim.allow_panics(1)
   Geometry.survey.answer_next(
     each(
-      :ok(Survey { on_board: [true, true], segments: [0] }),
-      :ok(Survey { on_board: [true, true], segments: [-101] }),
-      :ok(Survey { on_board: [true, true], segments: [] }),
-      :ok(Survey { on_board: [true], segments: [101] }),
+      answer([true, true], [0]),
+      answer([true, true], [-101]),
+      answer([true, true], []),
+      answer([true], [101]),
       :failed(BadLayout { line: 1, reason: "it loaded before" }),
       :malformed,
     )

@@ -9,8 +9,13 @@ const wire = Wire {
   loops: [100, 51],
 }
 
+// Neither connector is named after a node.
+fn survey_of(on_board: List<Bool>, segments: List<Int?>) -> Survey {
+  Survey { on_board, segments, from_is_node: false, to_is_node: false }
+}
+
 fn on_known_nodes(segments: List<Int?>) -> Survey {
-  Survey { on_board: List.filled(segments.size + 1, true), segments }
+  survey_of(List.filled(segments.size + 1, true), segments)
 }
 
 test "segments, allowances and loops are added, and then rounded up" {
@@ -28,14 +33,12 @@ test "the first pair of nodes that no segment joins is named" {
 }
 
 test "the first of several unknown nodes is named" {
-  expect decide(wire, Survey { on_board: [true, false, false], segments: [none, none] })
-    == :refused(:unknown_node("B"))
-  expect decide(wire, Survey { on_board: [false, true, false], segments: [none, none] })
-    == :refused(:unknown_node("A"))
+  expect decide(wire, survey_of([true, false, false], [none, none])) == :refused(:unknown_node("B"))
+  expect decide(wire, survey_of([false, true, false], [none, none])) == :refused(:unknown_node("A"))
 }
 
 test "an unknown node is named before a missing segment" {
-  survey = Survey { on_board: [true, true, false], segments: [none, none] }
+  survey = survey_of([true, true, false], [none, none])
   expect decide(wire, survey) == :refused(:unknown_node("C"))
 }
 

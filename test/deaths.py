@@ -125,8 +125,8 @@ for name, method in list(vars(formgeom.Formboard).items()):
         setattr(formgeom.Formboard, name, failing(method))
 """
 
-# A run adds 3 nodes and 2 segments, and then asks about 7 nodes and 4 segments.
-for at in range(16):
+# A run adds 3 nodes and 2 segments, and then asks about 7 nodes, 4 segments and 6 connectors.
+for at in range(22):
     for exception in ["RuntimeError", "SystemExit"]:
         code, printed, log = build.run(FAIL_ONCE.format(at=at, exception=exception))
         assert (code, printed) == (1, CUT_LIST), (at, exception, code, printed, log)

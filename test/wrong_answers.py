@@ -44,5 +44,11 @@ for found in ["1", "'no'", "None"]:
     run = build.run(f"Formboard.has_node = lambda board, name: {found}")
     expect_no_list(run, KEEPS_FAILING.format("W1"), found)
 
+# So would any of these for a connector alone. J1 is W1's `from`, and S1 is its `to`.
+for connector in ["J1", "S1"]:
+    for found in ["0", "'no'", "None"]:
+        run = build.run(f"Formboard.has_node = lambda board, name: {found} if name == '{connector}' else True")
+        expect_no_list(run, KEEPS_FAILING.format("W1"), (connector, found))
+
 # What the module prints isn't part of the list.
 expect_list(build.run("print('formgeom 1.0', flush=True)"), CUT_LIST)
