@@ -46,8 +46,8 @@ fn make_list(options: Options) -> CutList {
     }
   }
 
-  // Whatever is listed to be cut has its whole route on the board, and is neither short nor 5 mm
-  // over.
+  // Whatever is listed to be cut has its whole route on the board, ends at its connectors, and is
+  // neither short nor 5 mm over.
   claim if succeeds {
     every _, cuts in result.by_gauge {
       every cut in cuts { measure.is_right_length(cut.wire, cut.length) }

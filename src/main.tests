@@ -280,7 +280,17 @@ table Gauge | label: Str {
   lower     | "20 awg"
 }
 
-data Planned { gauge: Gauge, start: Node, steps: List<Step>, allowances: (u8, u8), loops: List<u8> }
+// Few routes end at a node that's drawn by itself, so a connector may take its name from an end.
+type Connector = first_node | last_node | named(Node)
+
+data Planned {
+  gauge: Gauge,
+  start: Node,
+  steps: List<Step>,
+  connectors: (Connector, Connector),
+  allowances: (u8, u8),
+  loops: List<u8>,
+}
 
 table model_segment(start: Node, end: Node) -> Int? {
   :a | :b => 500
@@ -309,6 +319,24 @@ fn route_of(wire: Planned) -> List<Node> {
   route
 }
 
+fn connectors_of(wire: Planned) -> (Node, Node) {
+  route = route_of(wire)
+  (name_of(wire.connectors.0, route), name_of(wire.connectors.1, route))
+}
+
+fn name_of(connector: Connector, route: [Node]) -> Node {
+  match connector {
+    :first_node => route[0]
+    :last_node => route[route.size - 1]
+    :named(node) => node
+  }
+}
+
+// A connector that's named X or Y is only a label.
+fn model_places(connector: Node) -> List<Node> {
+  if connector is :x | :y { [:a, :b, :c, :d] } else { [connector] }
+}
+
 type ModelOutcome = cut(Int) | refused(Text)
 
 // The spec's rule, worked out the slow way.
@@ -324,6 +352,15 @@ fn model_outcome(wire: Planned) -> ModelOutcome {
       else return :refused("no segment joins {label(route[at - 1])} and {label(route[at])}")
   }
 
+  (from, to) = connectors_of(wire)
+  first = route[0]
+  last = route[route.size - 1]
+  good_ends = model_places(from).flat_map(start => model_places(to).map(end => (start, end)))
+  if not good_ends.has((first, last)) and not good_ends.has((last, first)) {
+    ends = "from {label(first)} to {label(last)}"
+    return :refused("the route runs {ends}, not from {label(from)} to {label(to)}")
+  }
+
   for extra in wire.loops { length += Int(extra) }
   while length % 5 != 0 { length += 1 }
   :cut(length)
@@ -337,8 +374,12 @@ fn wire_count(count: Int) -> Text {
 fn model_run(planned: [Planned]) -> CommandResult {
   var gauges = Map<Gauge, List<Text>>(), refused = List<Text>()
   for number, wire in planned {
+    (from, to) = connectors_of(wire)
     match model_outcome(wire) {
-      :cut(length) => gauges.get_or_insert(wire.gauge, []).push("W{number} {length} J1 J2\n")
+      :cut(length) => {
+        row = "W{number} {length} {label(from)} {label(to)}\n"
+        gauges.get_or_insert(wire.gauge, []).push(row)
+      }
       :refused(reason) => refused.push("W{number} {reason}\n")
     }
   }
@@ -357,14 +398,16 @@ fn model_run(planned: [Planned]) -> CommandResult {
 fn row_for(number: Int, wire: Planned) -> Text {
   route = route_of(wire).map(label).join(" ")
   loops = wire.loops.map(extra => "{extra}").join("+")
-  "W{number},{wire.gauge.label},{route},J1,{wire.allowances.0},J2,{wire.allowances.1},{loops}\n"
+  (from, to) = connectors_of(wire)
+  ends = "{label(from)},{wire.allowances.0},{label(to)},{wire.allowances.1}"
+  "W{number},{wire.gauge.label},{route},{ends},{loops}\n"
 }
 
 fn single_spaced(text: Str) -> Text {
   text.split('\n').map(line => line.words().list().join(" ")).join("\n")
 }
 
-test "the whole list is what the spec's rule says" (planned: List<Planned>) with scenarios {
+fn expect_model_list(planned: [Planned]) {
   var rows = ""
   for number, wire in planned { rows.add(row_for(number, wire)) }
 
@@ -372,4 +415,23 @@ test "the whole list is what the spec's rule says" (planned: List<Planned>) with
     run = run_command("board wires")
     expect CommandResult { ..run, stdout: single_spaced(run.stdout) } == model_run(planned)
   })
+}
+
+test "the whole list is what the spec's rule says" (planned: List<Planned>) with scenarios {
+  expect_model_list(planned)
+}
+
+test "every pair of connectors is tried on every pair of route ends" with scenarios {
+  connectors = (Connector.named(each(Node.all)), Connector.named(each(Node.all)))
+  var planned = List<Planned>()
+  for start in Node.all {
+    jumper = Planned { gauge: :bare, start, steps: [], connectors, allowances: (1, 2), loops: [] }
+    planned.push(jumper)
+    for end in Node.all {
+      planned.push(Planned { ..jumper, steps: [:jump(end)] })
+      planned.push(Planned { ..jumper, steps: [:jump(:b), :jump(end)] })
+    }
+  }
+
+  expect_model_list(planned)
 }

@@ -34,14 +34,15 @@ pub spec fn is_measured(entry: Entry) -> Bool {
   }
 }
 
-// The module found this wire's whole route, and the length is the least multiple of 5 mm that
-// covers it.
+// The module found this wire's whole route, which ends at its connectors, and the length is the
+// least multiple of 5 mm that covers it.
 pub spec fn is_right_length(wire: Wire, length: Int) -> Bool {
   any Geometry.survey(_, route, from, to) returned :ok(answer) {
     route == wire.route
       and from == wire.from.connector
       and to == wire.to.connector
       and outcomes.is_on_board(answer)
+      and outcomes.ends_at_connectors(wire, answer)
       and length % 5 == 0
       and length - 5 < outcomes.raw_length(wire, answer) <= length
   }

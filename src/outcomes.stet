@@ -10,6 +10,19 @@ pub spec fn is_on_board(survey: Survey) -> Bool {
   survey.on_board.all(found => found) and survey.segments.all(segment => segment is not none)
 }
 
+// Each connector that's named after a node has an end of the route to itself.
+pub spec fn ends_at_connectors(wire: Wire, survey: Survey) -> Bool {
+  ends = (wire.route[0], wire.route[wire.route.size - 1])
+  from = wire.from.connector
+  to = wire.to.connector
+  match (survey.from_is_node, survey.to_is_node) {
+    (true, true) => ends == (from, to) or ends == (to, from)
+    (true, false) => ends.0 == from or ends.1 == from
+    (false, true) => ends.0 == to or ends.1 == to
+    (false, false) => true
+  }
+}
+
 pub spec fn raw_length(wire: Wire, survey: Survey) -> Int {
   survey.segments.sum(segment => segment else 0)
     + wire.from.allowance
@@ -21,8 +34,12 @@ pub fn decide(wire: Wire, survey: Survey) -> Outcome {
   require survey.on_board.size == wire.route.size, survey.segments.size == wire.route.size - 1
   require survey.segments.all(segment => segment is not some(length) or length > 0)
 
-  // A wire gets a length just when its whole route is on the board.
-  claim (result is :cut(_)) == (is_on_board(survey) and raw_length(wire, survey) <= longest_cut)
+  // A wire gets a length just when its whole route is on the board and ends at its connectors.
+  claim (result is :cut(_)) == (
+    is_on_board(survey)
+      and ends_at_connectors(wire, survey)
+      and raw_length(wire, survey) <= longest_cut
+  )
 
   // That length is the smallest multiple of 5 mm at or above the raw length.
   claim if result is :cut(length) {
@@ -31,6 +48,12 @@ pub fn decide(wire: Wire, survey: Survey) -> Outcome {
 
   // The allowances and loops never eat into the wire that the route itself needs.
   claim if result is :cut(length) { length >= survey.segments.sum(segment => segment else 0) }
+
+  // A wire between two different nodes is never cut as if it stayed in one place.
+  claim if result is :cut(length) and survey.from_is_node and survey.to_is_node {
+    wire.from.connector == wire.to.connector
+      or length > wire.from.allowance + wire.to.allowance + wire.loops.sum()
+  }
 
   // A refusal names the first unknown node, or else the first pair that no segment joins.
   claim (result is :refused(:unknown_node(_))) == survey.on_board.has(false)
