@@ -1,8 +1,6 @@
 # Notes
 
 ## Open questions
-- **Is a route of one node a mistake?** The spec doesn't refuse it, so it's taken as a jumper that
-  stays at one connector, and is cut to its allowances and loops.
 - **What if the Python module dies every time?** No list can then be identical to an uninterrupted
   run's. After ten tries in a row at one question, the run stops and prints no list.
 - **Does "the middle of a run" include its first moments?** It's taken to begin once Python has
@@ -11,9 +9,6 @@
   layout. A process that replaces a dead one may die at either point, and is replaced in turn.
 - **Should a module that hangs be given up on?** It's waited for with no limit and no message, since
   the spec gives no time. Killing the Python process lets the run carry on.
-- **Should a route have to end at its connectors?** A connector's name is only a label, and isn't
-  looked up on the board. So a wire from J1 to J2 whose route stops at B1 is cut short, with no
-  warning. Checking would need every connector to be named after its node.
 - **Should a wire list have to end with a line break?** It needn't, as in any CSV file. So a file
   that's cut off within its last cell, or between rows, is read as it stands: `100` may become `10`.
 - **Should names that look alike be the same name?** They're compared exactly. So `20 AWG` with a
@@ -26,9 +21,12 @@
    after the allowances and loops are added.
 3. A route with a node that isn't on the board, or with two consecutive nodes that no segment
    joins, is refused and named, and is never given a length.
-4. Every wire that I list comes out exactly once: under its own gauge, or as refused.
-5. A crash of the Python module in the middle of a run doesn't change the printed list.
-6. A segment length that isn't a positive whole number of millimetres never reaches the list.
+4. A wire is never given a length if its route doesn't end at each of its connectors that's named
+   after a node.
+5. Every wire that I list comes out exactly once: under its own gauge, or as refused.
+6. A crash of the Python module in the middle of a run doesn't change the printed list, refusals
+   included.
+7. A segment length that isn't a positive whole number of millimetres never reaches the list.
 
 ## Other rules
 - A segment's length is the straight distance between its nodes, rounded up to a whole millimetre.
@@ -41,7 +39,10 @@
   Headings may be in any case, and spaces around a cell are dropped.
 - In both files, any of Unicode's spaces counts as a space, such as a no-break one.
 - Gauges come in the order of their first wire to cut, and wires in the planner's order.
-- A refusal names one fault: the first unknown node, or else the first pair that no segment joins.
+- A route of one node both starts and ends there. If that suits both connectors, it's a jumper, and
+  is cut to its allowances and loops.
+- A refusal names one fault: the first unknown node, or else the first pair that no segment joins,
+  or else a route that misses its connectors, or else a length that's too large.
 - The layout file is read once, and after a crash the module loads those same contents again.
   Editing the file during a run changes nothing.
 - Each crash is reported on standard error. The list is only printed once it's complete.

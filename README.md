@@ -50,16 +50,30 @@ each straight run between two of them. A line that starts with `#` is a comment.
 | `from_allowance`, `to_allowance` | Each connector's backshell allowance, which may be 0 |
 | `loops` | Its service loops, such as `100` or `100+50`. Only this cell may be empty |
 
+## Where a route must end
+A connector with exactly the name of a node sits at that node, and the wire's route must end there.
+Passing through it isn't enough. A route may be written from either end, and From and To print as
+listed. A wire that misses a connector is refused, and the rest are still cut:
+
+    W2  the route runs from J1 to B1, not from J1 to J2
+
+**Only a connector that's named after a node is checked.** Any other, such as a splice `S1` or a
+mistyped `j2`, is only a label. Any node suits it, so a route that stops short of it is still cut
+short. A peg shouldn't share its name with a connector that sits elsewhere, since that connector
+would be taken to sit at the peg.
+
 ## What's proved
 The proofs run from the wires as they were read to the list that's handed to the code that lays it
 out as text. They take the Python module's answers as they came.
 - The module is handed the layout file's contents, and each wire's outcome comes from a whole
-  answer about that wire's own route, however many crashes came between.
+  answer about that wire's own route and connectors, however many crashes came between.
 - Each length in the list is the smallest multiple of 5 mm at or above the sum of that wire's
   segments, both allowances and the loops.
 - A wire never gets a length if the module says that one of its nodes or segments is missing. The
-  refusal names the first missing node, or else the first missing segment. Every other wire gets a
-  length, unless that would overflow a 64-bit number.
+  refusal names the first missing node, or else the first missing segment.
+- Nor does a wire get a length unless its route ends at each connector that the module says is a
+  node, one at each end if both are. If no node or segment is missing, that's the reason it's given.
+- Every other wire gets a length, unless that would overflow a 64-bit number.
 - Each wire is in the list once: with its length under its own gauge, or among the refused. Within
   each group they're in the planner's order, and no gauge is listed without a wire.
 - Apart from `--help`, the command prints that list's text once, or nothing. If it's written, the
@@ -68,14 +82,15 @@ out as text. They take the Python module's answers as they came.
 The proofs don't say that a run finishes, or when it may give up. They don't cover exit code 101,
 or the code for a wrong command line.
 
-**Checked on every call:** the module answers for each node and segment of the route, and each
-length is a positive whole number, and not a float, a string or a bool. Any other answer is never
-used. A wrong length that's positive and whole can't be told from a right one.
+**Checked on every call:** the module answers for both connectors and each node and segment of the
+route, and each length is a positive whole number, and not a float, a string or a bool. Any other
+answer is never used. A wrong length that's positive and whole can't be told from a right one.
 
 **Only tested:**
 - Reading both files, the Python module's geometry, and src/board.py, which passes it each route.
-- Laying the list out as text, and the order of its gauges. The printed lists of generated harnesses
-  are compared with a plain model's.
+  That includes finding which connectors are named after nodes.
+- Laying the list out as text, the wording of its refusals and the order of its gauges. The printed
+  lists of generated harnesses are compared with a plain model's.
 - That a run carries on after a crash, and prints the same list. test/crashes.py kills the real
   Python process during a run of 50,000 wires. test/deaths.py has it die as it starts, is handed the
   layout, loads, measures and closes, and has its replacement die too. It also has each call into

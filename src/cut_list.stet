@@ -77,7 +77,7 @@ fn gauge_section(gauge: Str, cuts: [Cut]) -> Text {
 
 fn refused_section(wires: [Refused]) -> Text {
   var rows = List<List<Text>>()
-  for refused in wires { rows.push([refused.wire.name, explain(refused.reason)]) }
+  for refused in wires { rows.push([refused.wire.name, explain(refused)]) }
   heading("Refused", wires.size) + unicode.format_table(rows, [])
 }
 
@@ -85,10 +85,16 @@ fn heading(title: Str, count: Int) -> Text {
   "{printf.replace_control_chars(title)}: {count.with_noun("wire", "wires")}\n"
 }
 
-fn explain(refusal: Refusal) -> Text {
-  match refusal {
+fn explain(refused: Refused) -> Text {
+  wire = refused.wire
+  match refused.reason {
     :unknown_node(node) => "node {node} isn't on the board"
     :no_segment(start, end) => "no segment joins {start} and {end}"
+    :wrong_ends => {
+      (first, last) = wire.route_ends()
+      connectors = "from {wire.from.connector} to {wire.to.connector}"
+      "the route runs from {first} to {last}, not {connectors}"
+    }
     :too_long => "its length is too large to work out"
   }
 }

@@ -39,3 +39,10 @@ test "no wires make an empty list" { expect CutList.new([]).text() == "" }
 test "a line break in a name or a gauge can't add a line to the list" {
   expect CutList.new([entry("W1\nW2", "20\n22", :cut(5))]).text().count("\n") == 3
 }
+
+test "a line break in a connector can't add a line to a refusal" {
+  wire = entry("W1", "20", :cut(5)).wire
+  broken = Wire { ..wire, to: End { connector: "S1\nW2", allowance: 0 } }
+  list = CutList.new([Entry { wire: broken, outcome: :refused(:wrong_ends) }])
+  expect list.text().count("\n") == 2
+}

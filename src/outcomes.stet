@@ -1,10 +1,10 @@
-// Decides what becomes of one wire, from what the board says about its route.
+// Decides what becomes of one wire, from what the board says about its route and connectors.
 import ./board { Survey }
 import ./lengths { Millimetres, cut_length, longest_cut }
 import ./wires { Wire }
 
 pub type Outcome = cut(Millimetres) | refused(Refusal)
-pub type Refusal = unknown_node(Text) | no_segment(Text, Text) | too_long
+pub type Refusal = unknown_node(Text) | no_segment(Text, Text) | wrong_ends | too_long
 
 pub spec fn is_on_board(survey: Survey) -> Bool {
   survey.on_board.all(found => found) and survey.segments.all(segment => segment is not none)
@@ -35,11 +35,10 @@ pub fn decide(wire: Wire, survey: Survey) -> Outcome {
   require survey.segments.all(segment => segment is not some(length) or length > 0)
 
   // A wire gets a length just when its whole route is on the board and ends at its connectors.
-  claim (result is :cut(_)) == (
-    is_on_board(survey)
+  claim (result is :cut(_))
+    == (is_on_board(survey)
       and ends_at_connectors(wire, survey)
-      and raw_length(wire, survey) <= longest_cut
-  )
+      and raw_length(wire, survey) <= longest_cut)
 
   // That length is the smallest multiple of 5 mm at or above the raw length.
   claim if result is :cut(length) {
@@ -74,6 +73,9 @@ pub fn decide(wire: Wire, survey: Survey) -> Outcome {
     }
   }
 
+  // After those comes a route that misses a connector, and last a length that's too large.
+  claim (result is :refused(:wrong_ends))
+    == (is_on_board(survey) and not ends_at_connectors(wire, survey))
   claim if result is :refused(:too_long) {
     is_on_board(survey) and raw_length(wire, survey) > longest_cut
   }
@@ -86,6 +88,18 @@ pub fn decide(wire: Wire, survey: Survey) -> Outcome {
     parts.push(length)
   }
 
+  (first, last) = wire.route_ends()
+  if not suits(wire, survey, first, last) and not suits(wire, survey, last, first) {
+    return :refused(:wrong_ends)
+  }
+
   parts.extend(wire.loops)
   if cut_length(parts) is some(length) { :cut(length) } else { :refused(:too_long) }
+}
+
+// Whether `from` may sit at `start`, and `to` at `end`. Any node suits a connector that's only a
+// label.
+fn suits(wire: Wire, survey: Survey, start: Str, end: Str) -> Bool {
+  (not survey.from_is_node or wire.from.connector == start)
+    and (not survey.to_is_node or wire.to.connector == end)
 }

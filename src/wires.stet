@@ -16,6 +16,9 @@ pub data Wire {
   loops: List<Millimetres> = [],
 }
 
+// The route's first and last nodes, which are the same if it has only one.
+pub fn Wire.route_ends(self) -> (Str, Str) { (@route[0], @route[@route.size - 1]) }
+
 pub data BadWireList { line: Int, reason: Text }
 
 // Even `loops` is required, so that a misspelled heading can't leave every wire short.
