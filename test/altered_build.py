@@ -5,11 +5,12 @@ import shutil
 import subprocess
 from pathlib import Path
 
-# A-B is 500 mm and B-C is 201 mm.
+# A-B is 500 mm and B-C is 201 mm. D is on no route, and is only asked about as W4's connector.
 LAYOUT = """\
 node A 0 0
 node B 300 400
 node C 300 601
+node D 0 100
 segment A B
 segment B C
 """
@@ -19,6 +20,7 @@ wire,gauge,route,from,from_allowance,to,to_allowance,loops
 W1,20,A B,J1,0,S1,0,
 W2,20,A C,J1,0,J2,0,
 W3,18,A B C,J1,25,J2,30,100+50
+W4,20,A B,A,0,D,0,
 """
 
 CUT_LIST = """\
@@ -30,8 +32,9 @@ Gauge 18: 1 wire
 Wire  Cut mm  From  To
 W3       910  J1    J2
 
-Refused: 1 wire
+Refused: 2 wires
 W2  no segment joins A and C
+W4  the route runs from A to B, not from A to D
 """
 
 

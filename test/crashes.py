@@ -41,18 +41,24 @@ def make_harness():
         route = [f"N{node}" for node in range(first, first + count + 1)]
         start, end = rng.randrange(50), rng.randrange(50)
         loops = [rng.randrange(200) for _ in range(rng.randrange(3))]
+        connectors = [rng.choice([route[0], "J1"]), rng.choice([route[-1], "J2"])]
+        rng.shuffle(connectors)
         if wire % 1000 == 1:
             route[1] = "X"
             refused.append(f"{name} node X isn't on the board")
         elif wire % 1000 == 2:
             del route[1]
             refused.append(f"{name} no segment joins {route[0]} and {route[1]}")
+        elif wire % 1000 == 3:
+            connectors = [route[0], route.pop()]
+            refused.append(f"{name} the route runs from {route[0]} to {route[-1]}, not from {' to '.join(connectors)}")
         else:
             length = sum(lengths[first : first + count]) + start + end + sum(loops)
             while length % 5:
                 length += 1
-            gauges.setdefault(gauge, []).append(f"{name} {length} J1 J2")
-        rows.append(f"{name},{gauge},{' '.join(route)},J1,{start},J2,{end},{'+'.join(map(str, loops))}")
+            gauges.setdefault(gauge, []).append(f"{name} {length} {' '.join(connectors)}")
+        ends = f"{connectors[0]},{start},{connectors[1]},{end}"
+        rows.append(f"{name},{gauge},{' '.join(route)},{ends},{'+'.join(map(str, loops))}")
 
     lines = []
     for gauge, cuts in gauges.items():
@@ -135,7 +141,7 @@ os.mkfifo("wires")
 run = Run()
 run.send_wires()
 code, uninterrupted, log = run.finish()
-assert (code, log) == (1, "cutlist: refused 100 wires\n"), log
+assert (code, log) == (1, "cutlist: refused 150 wires\n"), log
 assert [line.split() for line in uninterrupted.decode().splitlines()] == EXPECTED
 
 # Python dies while it's idle, as it first loads, between two wires, and as it loads again.

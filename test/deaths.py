@@ -8,7 +8,7 @@ import os
 
 from altered_build import CUT_LIST, AlteredBuild
 
-STARTING, HANDED_LAYOUT, LOADING, MEASURING, CLOSING, SURVIVES = "shlmc."
+STARTING, HANDED_LAYOUT, LOADING, MEASURING, FINDING_CONNECTOR, CLOSING, SURVIVES = "shlmfc."
 KILLED = "os.kill(os.getpid(), signal.SIGKILL)"
 
 build = AlteredBuild("board.py")
@@ -34,9 +34,12 @@ elif fate == "{HANDED_LAYOUT}":
 elif fate == "{LOADING}":
     formgeom.Formboard.add_segment = die
 elif fate == "{MEASURING}":
-    # Only the last wire follows B-C.
+    # Only W3 follows B-C.
     real_length = formgeom.Formboard.segment_length
     formgeom.Formboard.segment_length = lambda board, *ends: die() if ends == ("B", "C") else real_length(board, *ends)
+elif fate == "{FINDING_CONNECTOR}":
+    real_has_node = formgeom.Formboard.has_node
+    formgeom.Formboard.has_node = lambda board, name: die() if name == "D" else real_has_node(board, name)
 elif fate == "{CLOSING}":
     Board.close = die
 """)
@@ -65,8 +68,10 @@ expect_no_list(HANDED_LAYOUT, 101, "Board.open failed: the library's process end
 # From then on any process may die, at any point, and so may the one that replaces it.
 for first in [LOADING, MEASURING]:
     expect_same_list(first + SURVIVES)
-    for second in [STARTING, HANDED_LAYOUT, LOADING, MEASURING]:
+    for second in [STARTING, HANDED_LAYOUT, LOADING, MEASURING, FINDING_CONNECTOR]:
         expect_same_list(first + second + SURVIVES)
+expect_same_list(FINDING_CONNECTOR + SURVIVES)
+expect_same_list(FINDING_CONNECTOR + LOADING + SURVIVES)
 expect_same_list(CLOSING)
 
 # It doesn't matter how it dies, even if it claims to have succeeded.
@@ -125,8 +130,8 @@ for name, method in list(vars(formgeom.Formboard).items()):
         setattr(formgeom.Formboard, name, failing(method))
 """
 
-# A run adds 3 nodes and 2 segments, and then asks about 7 nodes, 4 segments and 6 connectors.
-for at in range(22):
+# A run adds 4 nodes and 2 segments, and then asks about 9 nodes, 5 segments and 8 connectors.
+for at in range(28):
     for exception in ["RuntimeError", "SystemExit"]:
         code, printed, log = build.run(FAIL_ONCE.format(at=at, exception=exception))
         assert (code, printed) == (1, CUT_LIST), (at, exception, code, printed, log)

@@ -10,7 +10,7 @@ build = AlteredBuild("formgeom.py")
 
 
 def with_last_segment(length):
-    """Only the last wire follows B-C, after a good segment, so part of a list is ready by then."""
+    """Only W3 follows B-C, after a good segment, so part of a list is ready by then."""
     return build.run(f"""
 import decimal
 real_length = Formboard.segment_length
