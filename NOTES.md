@@ -1,19 +1,7 @@
 # Notes
 
 ## Open questions
-- **What if the Python module dies every time?** No list can then be identical to an uninterrupted
-  run's. After ten tries in a row at one question, the run stops and prints no list.
-- **Does "the middle of a run" include its first moments?** It's taken to begin once Python has
-  started and been handed the layout, before it loads any of it. A death before then can't be
-  caught, and ends the run with no list: with exit code 2 as it starts, or 101 as it's handed the
-  layout. A process that replaces a dead one may die at either point, and is replaced in turn.
-- **Should a module that hangs be given up on?** It's waited for with no limit and no message, since
-  the spec gives no time. Killing the Python process lets the run carry on.
-- **Should a wire list have to end with a line break?** It needn't, as in any CSV file. So a file
-  that's cut off within its last cell, or between rows, is read as it stands: `100` may become `10`.
-- **Should names that look alike be the same name?** They're compared exactly. So `20 AWG` with a
-  no-break space inside is a gauge of its own, and a node's name that holds an invisible mark, or
-  spells an accent another way than the layout does, is refused as not on the board.
+None.
 
 ## What must always hold
 1. No wire is cut short. Its cut length is at least its segments, both allowances and its loops.
@@ -35,8 +23,10 @@
   length, or a coordinate of over 18 digits. A segment that's listed twice counts once.
 - A mistake in the wire list's format rejects the whole file, and the first one is reported.
 - Blank rows are skipped, even above the headings. Any other row needs a cell for each heading.
-- Node names, wire names and gauges are compared exactly, so `20` and `20 AWG` are two groups.
-  Headings may be in any case, and spaces around a cell are dropped.
+- A wire list needn't end with a line break, so one that's cut off in its last cell or between rows
+  is read as it stands.
+- Names and gauges are compared exactly, even if they look alike, so `20` and `20 AWG` are two
+  groups. Headings may be in any case, and spaces around a cell are dropped.
 - In both files, any of Unicode's spaces counts as a space, such as a no-break one.
 - Gauges come in the order of their first wire to cut, and wires in the planner's order.
 - A route of one node both starts and ends there. If that suits both connectors, it's a jumper, and
@@ -46,6 +36,10 @@
 - The layout file is read once, and after a crash the module loads those same contents again.
   Editing the file during a run changes nothing.
 - Each crash is reported on standard error. The list is only printed once it's complete.
+- Ten deaths in a row at one question end the run with exit code 3 and no list.
+- A death as Python first starts, or is first handed the layout, ends the run with no list. A process
+  that replaces a dead one may die at either point, and is replaced in turn.
+- A module that hangs is waited for, with no time limit.
 - Whatever the Python module prints goes to standard error, and never into the list.
 - A segment length of zero or less stops the run at once. One that isn't an integer, such as
   `True` or `500.0`, is asked for again, and uses up one of the ten tries.
