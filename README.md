@@ -94,6 +94,6 @@ answer is never used. A wrong length that's positive and whole can't be told fro
 - That a run carries on after a crash, and prints the same list. test/crashes.py kills the real
   Python process during a run of 50,000 wires. test/deaths.py has it die as it starts, is handed the
   layout, loads, measures, looks up a connector and closes, and has its replacement die too. It also
-  has each call into the board raise an exception. Both lists have every refusal but "too large".
+  has each call into the board raise an exception. Both include routes that miss a connector.
 - That a module whose answers fail those checks stops the run with no list. test/wrong_answers.py
   alters the real module to give such answers.
