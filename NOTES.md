@@ -9,19 +9,31 @@ None.
    after the allowances and loops are added.
 3. A route with a node that isn't on the board, or with two consecutive nodes that no segment
    joins, is refused and named, and is never given a length.
-4. A wire is never given a length if its route doesn't end at each of its connectors that's named
-   after a node.
+4. A wire is never given a length if its route doesn't end at each of its connectors that's on the
+   board, by a `connector` line or by being named after a node.
 5. Every wire that I list comes out exactly once: under its own gauge, or as refused.
 6. A crash of the Python module in the middle of a run doesn't change the printed list, refusals
-   included.
+   and found routes included.
 7. A segment length that isn't a positive whole number of millimetres never reaches the list.
+8. A wire with an empty route gets a length only if exactly one route joins its connectors, and it's
+   the length that typing that route would give.
+9. An allowance is never guessed: each comes from the wire's own row, or else from that connector's
+   line.
+10. A typed route is never replaced, even if it takes a detour or is refused.
 
 ## Other rules
 - A segment's length is the straight distance between its nodes, rounded up to a whole millimetre.
   A wire can follow it either way, and as often as its route says.
 - A layout is rejected for a node that's named twice, a segment to an unknown node, a segment of no
-  length, or a coordinate of over 18 digits. A segment that's listed twice counts once.
+  length, or a coordinate of over 18 digits. A segment that's listed twice counts once, so it
+  isn't a ring.
+- A layout is rejected for a connector that has a second line, even an identical one, sits at an
+  unknown node, has one node's name but sits at another, or has an allowance that isn't 1 to 18
+  digits.
+- Of several mistakes in a layout, the first one in a line's own form or in a node is reported, or
+  else the first segment or connector that doesn't fit the board.
 - A mistake in the wire list's format rejects the whole file, and the first one is reported.
+- A route or an allowance that holds only spaces is empty.
 - Blank rows are skipped, even above the headings. Any other row needs a cell for each heading.
 - A wire list needn't end with a line break, so one that's cut off in its last cell or between rows
   is read as it stands.
@@ -31,8 +43,11 @@ None.
 - Gauges come in the order of their first wire to cut, and wires in the planner's order.
 - A route of one node both starts and ends there. If that suits both connectors, it's a jumper, and
   is cut to its allowances and loops.
-- A refusal names one fault: the first unknown node, or else the first pair that no segment joins,
-  or else a route that misses its connectors, or else a length that's too large.
+- A refusal names one fault. First comes a fault of the route, then a missing allowance, and last a
+  length that's too large. Where both connectors have the fault, it names `from`.
+- A typed route's fault is the first unknown node, or else the first pair that no segment joins, or
+  else that it misses its connectors. An empty route's is a connector that's only a label, or else
+  that no route joins the connectors, or more than one does.
 - The layout file is read once, and after a crash the module loads those same contents again.
   Editing the file during a run changes nothing.
 - Each crash is reported on standard error. The list is only printed once it's complete.
@@ -42,5 +57,8 @@ None.
 - A module that hangs is waited for, with no time limit.
 - Whatever the Python module prints goes to standard error, and never into the list.
 - A segment length of zero or less stops the run at once. One that isn't an integer, such as
-  `True` or `500.0`, is asked for again, and uses up one of the ten tries.
+  `True` or `500.0`, is asked for again, and uses up one of the ten tries. The same goes for an
+  allowance from the module, except that it may be zero.
+- If any wire has an empty route, every segment's length is checked like that, even if no wire
+  follows it.
 - An exception in the module is treated as a crash, so the board is loaded again.
