@@ -3,8 +3,9 @@
 A layout file has one statement on each line, in any order:
 
     # A comment has a line to itself.
-    node NAME X Y       a peg or a branch point, at whole millimetres from the board's origin
-    segment NAME NAME   a straight run between two nodes, which a wire can follow either way
+    node NAME X Y                   a peg or a branch point, at whole millimetres from the origin
+    segment NAME NAME               a straight run between two nodes, to be followed either way
+    connector NAME NODE ALLOWANCE   where a connector sits, and its backshell allowance
 
 Load the file once, and then ask the Formboard as often as you like:
 
@@ -28,11 +29,12 @@ class LayoutError(Exception):
 
 
 class Formboard:
-    """The nodes and segments of one board."""
+    """The nodes, segments and connectors of one board."""
 
     def __init__(self):
         self._positions = {}
         self._lengths = {}
+        self._connectors = {}
 
     def add_node(self, name, x, y):
         if name in self._positions:
@@ -47,6 +49,15 @@ class Formboard:
             raise ValueError("the segment from %s to %s has no length" % (start, end))
         self._lengths[_either_way(start, end)] = _distance(self._positions[start], self._positions[end])
 
+    def add_connector(self, name, node, allowance):
+        if name in self._connectors:
+            raise ValueError("connector %s already has a line" % name)
+        if node not in self._positions:
+            raise ValueError("node %s isn't on the board" % node)
+        if name in self._positions and name != node:
+            raise ValueError("connector %s is named after a node, so it can't sit at %s" % (name, node))
+        self._connectors[name] = (node, allowance)
+
     def has_node(self, name):
         return name in self._positions
 
@@ -58,23 +69,25 @@ class Formboard:
 def load(file):
     """Reads a layout from a file that's open in binary mode. Raises LayoutError for a mistake."""
     board = Formboard()
-    segments = []
+    on_nodes = []
     for number, line in enumerate(file.read().removeprefix(codecs.BOM_UTF8).splitlines(), 1):
         try:
             words = _words(line)
             if len(words) == 4 and words[0] == "node":
                 board.add_node(words[1], _coordinate(words[2]), _coordinate(words[3]))
             elif len(words) == 3 and words[0] == "segment":
-                segments.append((number, words[1], words[2]))
+                on_nodes.append((number, Formboard.add_segment, words[1], words[2]))
+            elif len(words) == 4 and words[0] == "connector":
+                on_nodes.append((number, Formboard.add_connector, words[1], words[2], _allowance(words[3])))
             elif words:
-                raise ValueError("expected node NAME X Y, or segment NAME NAME")
+                raise ValueError("expected node NAME X Y, or segment NAME NAME, or connector NAME NODE ALLOWANCE")
         except ValueError as error:
             raise LayoutError(number, str(error)) from None
 
-    # Segments are added last, since one may be listed before its nodes.
-    for number, start, end in segments:
+    # Segments and connectors are added last, since one may be listed before its nodes.
+    for number, add, *arguments in on_nodes:
         try:
-            board.add_segment(start, end)
+            add(board, *arguments)
         except ValueError as error:
             raise LayoutError(number, str(error)) from None
     return board
@@ -94,6 +107,12 @@ def _coordinate(word):
     # With 18 digits, every segment's length fits in a caller's 64-bit integer.
     if not re.fullmatch(r"-?[0-9]{1,18}", word):
         raise ValueError("a coordinate must be whole millimetres, of at most 18 digits")
+    return int(word)
+
+
+def _allowance(word):
+    if not re.fullmatch(r"[0-9]{1,18}", word):
+        raise ValueError("an allowance must be whole millimetres, 0 or more, of at most 18 digits")
     return int(word)
 
 

@@ -9,6 +9,7 @@ const layout = """
   node C 301 401
   node island -5 -5
   segment C B
+  connector P1 C 32
   """
 
 fn survey_of(text: Str, route: [Text], from: Str = "J1", to: Str = "J2") -> Survey {
@@ -76,9 +77,12 @@ test "a layout from a Windows editor is read" {
   expect segments("\u{feff}node Ä 0 0\r\nnode\tB#1 0 7\r\nsegment Ä B#1\r\n", ["Ä", "B#1"]) == [7]
 }
 
+const unknown_form =
+  "expected node NAME X Y, or segment NAME NAME, or connector NAME NODE ALLOWANCE"
+
 test "a mistake in the layout is reported with its line" {
-  expect complaint("node A 0 0\n\npeg B 1 1") == "3: expected node NAME X Y, or segment NAME NAME"
-  expect complaint("segment A B 450") == "1: expected node NAME X Y, or segment NAME NAME"
+  expect complaint("node A 0 0\n\npeg B 1 1") == "3: {unknown_form}"
+  expect complaint("segment A B 450") == "1: {unknown_form}"
   expect complaint("node A 0 0\nnode A 1 1") == "2: node A is already on the board"
   expect complaint("segment A B\nnode A 0 0") == "1: node B isn't on the board"
   expect complaint("node A 1 1\nnode B 1 1\nsegment A B")
@@ -90,6 +94,38 @@ test "a coordinate is never guessed" {
   coordinate = each("1.5", "1_0", "1e3", "٣", "nan", "1000000000000000000")
   expect complaint("node A 0 {coordinate}")
     == "1: a coordinate must be whole millimetres, of at most 18 digits"
+}
+
+test "a connector's line may come anywhere, and several connectors may share a node" {
+  expect complaint("connector P1 A 0\nnode A 0 0\nconnector P2 A 7\nconnector A A 7") == "nothing"
+}
+
+test "a mistake in a connector is reported with its line" {
+  nodes = "node A 0 0\nnode B 0 1\n"
+  again = each("connector P1 A 5", "connector P1 B 6")
+  expect complaint("connector P1 A 5\n{nodes}{again}") == "4: connector P1 already has a line"
+  expect complaint("{nodes}connector P1 a 5") == "3: node a isn't on the board"
+  expect complaint("{nodes}connector P1 A 5\nconnector P2 P1 5") == "4: node P1 isn't on the board"
+  expect complaint("connector B A 5\n{nodes}")
+    == "1: connector B is named after a node, so it can't sit at A"
+  expect complaint("{nodes}connector P1 A") == "3: {unknown_form}"
+  expect complaint("{nodes}connector P1 A 1 200") == "3: {unknown_form}"
+}
+
+test "a connector isn't a node for a segment to join" {
+  expect complaint("node A 0 0\nnode B 0 1\nconnector P1 B 5\nsegment A P1")
+    == "4: node P1 isn't on the board"
+}
+
+test "the first segment or connector that doesn't fit the board is reported" {
+  expect complaint("connector P1 X 5\nsegment Y Z") == "1: node X isn't on the board"
+  expect complaint("segment Y Z\nconnector P1 X 5") == "1: node Y isn't on the board"
+}
+
+test "a connector's allowance is never guessed" {
+  allowance = each("-1", "-0", "+5", "1.5", "1_0", "1e3", "٣", "5mm", "1000000000000000000")
+  expect complaint("node A 0 0\nconnector P1 A {allowance}")
+    == "2: an allowance must be whole millimetres, 0 or more, of at most 18 digits"
 }
 
 test "a damaged layout is loaded or refused, without a crash" (position: u16, byte: u8) {

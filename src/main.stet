@@ -11,7 +11,7 @@ import ./wires { BadWireList, Wire }
 
 // Prints the length to cut each wire, grouped by gauge.
 data Options {
-  layout: cli.File,  // the formboard's nodes and segments
+  layout: cli.File,  // the formboard's nodes, segments and connectors
   wires: cli.File,   // the wire list, as CSV
 }
 
