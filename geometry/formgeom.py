@@ -61,6 +61,10 @@ class Formboard:
     def has_node(self, name):
         return name in self._positions
 
+    def connector(self, name):
+        """Returns the node and the allowance that the connector's line gives, or None if it has no line."""
+        return self._connectors.get(name)
+
     def segment_length(self, start, end):
         """Returns the length in whole millimetres, or None if no segment joins the two nodes."""
         return self._lengths.get(_either_way(start, end))

@@ -4,7 +4,7 @@ import io
 from itertools import pairwise
 
 import formgeom
-from stet import BadLayout, Survey
+from stet import BadLayout, Connector, ConnectorLine, Survey
 
 
 class Board:
@@ -36,15 +36,26 @@ class Board:
 
 def _survey(formboard, route, from_connector, to_connector):
     segments = [formboard.segment_length(start, end) for start, end in pairwise(route)]
-
-    # Stet refuses whatever isn't an integer, but Python counts a bool as one, so True would cross
-    # as 1 mm.
-    if bool in map(type, segments):
-        raise TypeError("a segment's length must be an integer, and not a bool")
-
+    _refuse_bools(segments)
     return Survey(
         on_board=[formboard.has_node(node) for node in route],
         segments=segments,
-        from_is_node=formboard.has_node(from_connector),
-        to_is_node=formboard.has_node(to_connector),
+        from_=_connector(formboard, from_connector),
+        to=_connector(formboard, to_connector),
     )
+
+
+def _connector(formboard, name):
+    line = formboard.connector(name)
+    if line is not None:
+        node, allowance = line
+        _refuse_bools([allowance])
+        line = ConnectorLine(node, allowance)
+    return Connector(formboard.has_node(name), line)
+
+
+def _refuse_bools(lengths):
+    # Stet refuses whatever isn't an integer, but Python counts a bool as one, so True would cross
+    # as 1 mm.
+    if bool in map(type, lengths):
+        raise TypeError("a length must be an integer, and not a bool")

@@ -4,15 +4,32 @@ pub foreign type Board
 
 pub data BadLayout { line: Int, reason: Text }
 
+// A `connector` line of the layout.
+pub data ConnectorLine { node: Text, allowance: Int }
+
+// What the board says about a connector's name. With neither a node nor a line, it's only a label.
+pub data Connector { is_node: Bool = false, line: ConnectorLine? = none }
+
+// The node that the connector with this name sits at, or none for a label.
+pub fn Connector.node(self, name: Str) -> Str? {
+  claim (result is none) == (not @is_node and @line is none)
+  claim if result is some(node) {
+    if @is_node { node == name } else { @line is some(line) and node == line.node }
+  }
+
+  if @is_node { return name }
+  line = try @line
+  line.node
+}
+
 // What the board says about one wire's route and connectors.
 pub data Survey {
   // Whether each of the route's nodes is on the board.
   on_board: List<Bool>,
   // The millimetres from each node to the next, or none where no segment joins them.
   segments: List<Int?>,
-  // Whether each connector is named after a node, on the route or not.
-  from_is_node: Bool,
-  to_is_node: Bool,
+  from: Connector,
+  to: Connector,
 }
 
 // It covers each node and segment of the route, and every length is positive.

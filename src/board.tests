@@ -40,8 +40,8 @@ test "a survey shows unknown nodes and missing segments" {
   expect survey_of(layout, ["island", "A", "A", "B", "b"]) == Survey {
     on_board: [true, true, true, true, false],
     segments: [none, none, 500, none],
-    from_is_node: false,
-    to_is_node: false,
+    from: Connector {},
+    to: Connector {},
   }
 }
 
@@ -49,10 +49,21 @@ test "a survey says which connectors have exactly a node's name, on the route or
   node = each("A", "C", "island")
   label = each("S1", "a", "A B", "A\u{200b}", "A\u{0}")
   forward = survey_of(layout, ["A", "B"], node, label)
-  expect forward.from_is_node and not forward.to_is_node
+  expect forward.from.is_node and not forward.to.is_node
 
   backward = survey_of(layout, ["A", "B"], label, node)
-  expect backward.to_is_node and not backward.from_is_node
+  expect backward.to.is_node and not backward.from.is_node
+}
+
+test "a survey gives the line of the connector with exactly that name" {
+  largest = 999_999_999_999_999_999
+  survey = survey_of(layout + "\nconnector A A {largest}", ["B"], "P1", "A")
+  expect survey.from == Connector { line: ConnectorLine { node: "C", allowance: 32 } }
+  expect survey.to
+    == Connector { is_node: true, line: ConnectorLine { node: "A", allowance: largest } }
+
+  survey_without = survey_of(layout, ["B"], "p1", "C")
+  expect survey_without.from.line is none and survey_without.to.line is none
 }
 
 test "a segment's length is the least whole number that reaches" (x: i32, y: i32) {

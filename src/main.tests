@@ -10,6 +10,9 @@ const layout = """
   segment A B
   segment B C
   segment B D
+  connector A A 21
+  connector P C 32
+  connector Q C 0
   """
 
 const heading = "wire,gauge,route,from,from_allowance,to,to_allowance,loops\n"
@@ -57,18 +60,31 @@ test "refused wires are named, and the rest are still cut" with scenarios {
 }
 
 // Here the connectors J1, J2 and J3 are nodes.
-fn with_example_board(rows: Str, scene: fn()) {
-  board = """
-    node J1 0 0
-    node B1 600 0
-    node J2 1450 0
-    node J3 800 350
-    segment J1 B1
-    segment B1 J2
-    segment B1 J3
-    """
+const example_board = """
+  node J1 0 0
+  node B1 600 0
+  node J2 1450 0
+  node J3 800 350
+  segment J1 B1
+  segment B1 J2
+  segment B1 J3
+
+  """
+
+// This has 11 lines.
+const placed_board = example_board + """
+  connector J1 J1 25
+  connector P2 J2 32
+  connector P3 J3 40
+  connector S1 B1 0
+
+  """
+
+fn with_board(board: Str, rows: Str, scene: fn()) {
   scenarios.run(main, autostart: false, files: [("board", board), ("wires", heading + rows)], scene)
 }
+
+fn with_example_board(rows: Str, scene: fn()) { with_board(example_board, rows, scene) }
 
 test "a route that stops short of its connector is refused, and the rest are still cut"
     with scenarios {
@@ -210,6 +226,30 @@ test "an unknown node or segment outranks a missed connector, which outranks len
   })
 }
 
+test "a typed route must end at the nodes of connectors that have lines" with scenarios {
+  rows = """
+    W1,20,J1 B1,J1,25,P2,32,
+    W2,20,J2 B1 J1,J1,25,P2,32,
+    W3,20,J1 B1 J2,S1,0,P2,32,
+    W4,20,J2,P2,32,J2,10,
+    """
+  with_board(placed_board, rows, () => {
+    stdout = """
+      Gauge 20: 2 wires
+      Wire  Cut mm  From  To
+      W2      1510  J1    P2
+      W4        45  P2    J2
+
+      Refused: 2 wires
+      W1  the route runs from J1 to B1, not from J1 to P2
+      W3  the route runs from J1 to J2, not from S1 to P2
+
+      """
+    expect run_command("board wires")
+      == CommandResult { exit_code: 1, stdout, stderr: "cutlist: refused 2 wires\n" }
+  })
+}
+
 // Unicode's white space, apart from the two characters that end a line.
 const spaces = "\t\u{b}\u{c} \u{85}\u{a0}\u{1680}\u{2000}\u{2001}\u{2002}\u{2003}\u{2004}\u{2005}"
   + "\u{2006}\u{2007}\u{2008}\u{2009}\u{200a}\u{2028}\u{2029}\u{202f}\u{205f}\u{3000}"
@@ -241,6 +281,17 @@ test "a mistake in either file leaves no list" with scenarios {
     expect run_command("board wires") == rejection("wires: line 3: gauge is empty")
     expect run_command("board lost") == rejection("lost: no such file or folder")
     expect run_command("lost wires") == rejection("lost: no such file or folder")
+  })
+}
+
+test "a mistake in a connector's line leaves no list" with scenarios {
+  with_board(placed_board + "connector P2 J2 32\n", "W1,20,J1 B1 J2,J1,25,J2,32,\n", () => {
+    expect run_command("board wires")
+      == rejection("board: line 12: connector P2 already has a line")
+
+    write_file("board", example_board + "connector J1 J1 25\nconnector J2 J3 32\n")
+    expect run_command("board wires")
+      == rejection("board: line 9: connector J2 is named after a node, so it can't sit at J3")
   })
 }
 
@@ -280,8 +331,20 @@ table Gauge | label: Str {
   lower     | "20 awg"
 }
 
+// Each connector's name, and the node that the layout puts it at. X and Y are only labels.
+table Name | node: Node? {
+  a        | :a
+  b        | :b
+  c        | :c
+  d        | :d
+  p        | :c
+  q        | :c
+  x        | none
+  y        | none
+}
+
 // Few routes end at a node that's drawn by itself, so a connector may take its name from an end.
-type Connector = first_node | last_node | named(Node)
+type Connector = first_node | last_node | named(Name)
 
 data Planned {
   gauge: Gauge,
@@ -319,22 +382,25 @@ fn route_of(wire: Planned) -> List<Node> {
   route
 }
 
-fn connectors_of(wire: Planned) -> (Node, Node) {
+fn connectors_of(wire: Planned) -> (Name, Name) {
   route = route_of(wire)
   (name_of(wire.connectors.0, route), name_of(wire.connectors.1, route))
 }
 
-fn name_of(connector: Connector, route: [Node]) -> Node {
+fn name_of(connector: Connector, route: [Node]) -> Name {
   match connector {
-    :first_node => route[0]
-    :last_node => route[route.size - 1]
-    :named(node) => node
+    :first_node => named_after(route[0])
+    :last_node => named_after(route[route.size - 1])
+    :named(name) => name
   }
 }
 
-// A connector that's named X or Y is only a label.
-fn model_places(connector: Node) -> List<Node> {
-  if connector is :x | :y { [:a, :b, :c, :d] } else { [connector] }
+fn named_after(node: Node) -> Name { Name.from_name(node.name) else panic("each node has a name") }
+
+fn Name.label(self) -> Text { @name.upper_ascii() }
+
+fn model_places(connector: Name) -> List<Node> {
+  if connector.node is some(node) { [node] } else { [:a, :b, :c, :d] }
 }
 
 type ModelOutcome = cut(Int) | refused(Text)
@@ -358,7 +424,7 @@ fn model_outcome(wire: Planned) -> ModelOutcome {
   good_ends = model_places(from).flat_map(start => model_places(to).map(end => (start, end)))
   if not good_ends.has((first, last)) and not good_ends.has((last, first)) {
     ends = "from {label(first)} to {label(last)}"
-    return :refused("the route runs {ends}, not from {label(from)} to {label(to)}")
+    return :refused("the route runs {ends}, not from {from.label()} to {to.label()}")
   }
 
   for extra in wire.loops { length += Int(extra) }
@@ -377,7 +443,7 @@ fn model_run(planned: [Planned]) -> CommandResult {
     (from, to) = connectors_of(wire)
     match model_outcome(wire) {
       :cut(length) => {
-        row = "W{number} {length} {label(from)} {label(to)}\n"
+        row = "W{number} {length} {from.label()} {to.label()}\n"
         gauges.get_or_insert(wire.gauge, []).push(row)
       }
       :refused(reason) => refused.push("W{number} {reason}\n")
@@ -399,7 +465,7 @@ fn row_for(number: Int, wire: Planned) -> Text {
   route = route_of(wire).map(label).join(" ")
   loops = wire.loops.map(extra => "{extra}").join("+")
   (from, to) = connectors_of(wire)
-  ends = "{label(from)},{wire.allowances.0},{label(to)},{wire.allowances.1}"
+  ends = "{from.label()},{wire.allowances.0},{to.label()},{wire.allowances.1}"
   "W{number},{wire.gauge.label},{route},{ends},{loops}\n"
 }
 
@@ -422,7 +488,7 @@ test "the whole list is what the spec's rule says" (planned: List<Planned>) with
 }
 
 test "every pair of connectors is tried on every pair of route ends" with scenarios {
-  connectors = (Connector.named(each(Node.all)), Connector.named(each(Node.all)))
+  connectors = (Connector.named(each(Name.all)), Connector.named(each(Name.all)))
   var planned = List<Planned>()
   for start in Node.all {
     jumper = Planned { gauge: :bare, start, steps: [], connectors, allowances: (1, 2), loops: [] }

@@ -1,7 +1,7 @@
 // A crash shows up as a panic in the call that it interrupts, so these tests panic in front of the
 // real Python module. test/crashes.py kills the real process.
 import sim
-import ./board { BadLayout }
+import ./board { BadLayout, Connector }
 import ./wires { End }
 
 const layout = "node A 0 0\nnode B 0 101\nnode C 0 303\nsegment A B\nsegment B C"
@@ -79,7 +79,7 @@ test "a module that keeps dying as it loads stops the run" {
 }
 
 fn answer(on_board: List<Bool>, segments: List<Int?>) -> Geometry.survey {
-  :ok(Survey { on_board, segments, from_is_node: false, to_is_node: false })
+  :ok(Survey { on_board, segments, from: Connector {}, to: Connector {} })
 }
 
 test "an impossible answer stops the run" {

@@ -10,16 +10,14 @@ pub spec fn is_on_board(survey: Survey) -> Bool {
   survey.on_board.all(found => found) and survey.segments.all(segment => segment is not none)
 }
 
-// Each connector that's named after a node has an end of the route to itself.
+// Each connector that's on the board has an end of the route to itself.
 pub spec fn ends_at_connectors(wire: Wire, survey: Survey) -> Bool {
   ends = (wire.route[0], wire.route[wire.route.size - 1])
-  from = wire.from.connector
-  to = wire.to.connector
-  match (survey.from_is_node, survey.to_is_node) {
-    (true, true) => ends == (from, to) or ends == (to, from)
-    (true, false) => ends.0 == from or ends.1 == from
-    (false, true) => ends.0 == to or ends.1 == to
-    (false, false) => true
+  match (survey.from.node(wire.from.connector), survey.to.node(wire.to.connector)) {
+    (some(from), some(to)) => (ends.0 == from and ends.1 == to) or (ends.0 == to and ends.1 == from)
+    (some(from), none) => ends.0 == from or ends.1 == from
+    (none, some(to)) => ends.0 == to or ends.1 == to
+    (none, none) => true
   }
 }
 
@@ -49,9 +47,10 @@ pub fn decide(wire: Wire, survey: Survey) -> Outcome {
   claim if result is :cut(length) { length >= survey.segments.sum(segment => segment else 0) }
 
   // A wire between two different nodes is never cut as if it stayed in one place.
-  claim if result is :cut(length) and survey.from_is_node and survey.to_is_node {
-    wire.from.connector == wire.to.connector
-      or length > wire.from.allowance + wire.to.allowance + wire.loops.sum()
+  claim if result is :cut(length)
+      and survey.from.node(wire.from.connector) is some(from)
+      and survey.to.node(wire.to.connector) is some(to) {
+    from == to or length > wire.from.allowance + wire.to.allowance + wire.loops.sum()
   }
 
   // A refusal names the first unknown node, or else the first pair that no segment joins.
@@ -100,6 +99,6 @@ pub fn decide(wire: Wire, survey: Survey) -> Outcome {
 // Whether `from` may sit at `start`, and `to` at `end`. Any node suits a connector that's only a
 // label.
 fn suits(wire: Wire, survey: Survey, start: Str, end: Str) -> Bool {
-  (not survey.from_is_node or wire.from.connector == start)
-    and (not survey.to_is_node or wire.to.connector == end)
+  (survey.from.node(wire.from.connector) is not some(from) or from == start)
+    and (survey.to.node(wire.to.connector) is not some(to) or to == end)
 }

@@ -1,3 +1,4 @@
+import ./board { Connector }
 import ./wires { End }
 
 const wire = Wire {
@@ -9,9 +10,9 @@ const wire = Wire {
   loops: [100, 51],
 }
 
-// Neither connector is named after a node.
+// Both connectors are only labels.
 fn survey_of(on_board: List<Bool>, segments: List<Int?>) -> Survey {
-  Survey { on_board, segments, from_is_node: false, to_is_node: false }
+  Survey { on_board, segments, from: Connector {}, to: Connector {} }
 }
 
 fn on_known_nodes(segments: List<Int?>) -> Survey {

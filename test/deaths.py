@@ -130,8 +130,8 @@ for name, method in list(vars(formgeom.Formboard).items()):
         setattr(formgeom.Formboard, name, failing(method))
 """
 
-# A run adds 4 nodes and 2 segments, and then asks about 9 nodes, 5 segments and 8 connectors.
-for at in range(28):
+# A run adds 4 nodes and 2 segments, and then asks about 9 nodes, 5 segments and, twice each, 8 connectors.
+for at in range(36):
     for exception in ["RuntimeError", "SystemExit"]:
         code, printed, log = build.run(FAIL_ONCE.format(at=at, exception=exception))
         assert (code, printed) == (1, CUT_LIST), (at, exception, code, printed, log)
