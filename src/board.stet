@@ -10,6 +10,8 @@ pub data ConnectorLine { node: Text, allowance: Int }
 // What the board says about a connector's name. With neither a node nor a line, it's only a label.
 pub data Connector { is_node: Bool = false, line: ConnectorLine? = none }
 
+pub fn Connector.is_possible(self) -> Bool { @line is not some(line) or line.allowance >= 0 }
+
 // The node that the connector with this name sits at, or none for a label.
 pub fn Connector.node(self, name: Str) -> Str? {
   claim (result is none) == (not @is_node and @line is none)
@@ -32,11 +34,14 @@ pub data Survey {
   to: Connector,
 }
 
-// It covers each node and segment of the route, and every length is positive.
+// It covers each node and segment of the route, every length is positive, and no allowance is
+// negative.
 pub spec fn Survey.is_possible_for(self, route: [Text]) -> Bool {
   @on_board.size == route.size
     and @segments.size == route.size - 1
     and @segments.all(segment => segment is not some(length) or length > 0)
+    and @from.is_possible()
+    and @to.is_possible()
 }
 
 pub port Geometry {
@@ -54,4 +59,5 @@ pub port Geometry {
     guarded claim if result is :ok(survey) {
       survey.segments.all(segment => segment is not some(length) or length > 0)
     }
+    guarded claim if result is :ok(survey) { survey.from.is_possible() and survey.to.is_possible() }
 }

@@ -95,6 +95,7 @@ fn explain(refused: Refused) -> Text {
       connectors = "from {wire.from.connector} to {wire.to.connector}"
       "the route runs from {first} to {last}, not {connectors}"
     }
+    :no_allowance(connector) => "connector {connector} has no allowance"
     :too_long => "its length is too large to work out"
   }
 }

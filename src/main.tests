@@ -250,6 +250,62 @@ test "a typed route must end at the nodes of connectors that have lines" with sc
   })
 }
 
+test "an empty allowance comes from the layout, and is missed only if the route is good"
+    with scenarios {
+  rows = """
+    W1,20,J1 B1,J1,,P2,,
+    W2,20,B1 J1,J1,,S1,,
+    W3,20,J1 B1,J1,,S7,3,
+    W4,20,J1 B1,J1,,S7,,
+    W5,20,J1 B1 P2,J1,,P2,,
+    W6,20,J2 J3,P2,,P3,,
+    W7,20,J1 B1 J2,J1,,J3,,
+    """
+  with_board(placed_board, rows, () => {
+    stdout = """
+      Gauge 20: 2 wires
+      Wire  Cut mm  From  To
+      W2       625  J1    S1
+      W3       630  J1    S7
+
+      Refused: 5 wires
+      W1  the route runs from J1 to B1, not from J1 to P2
+      W4  connector S7 has no allowance
+      W5  node P2 isn't on the board
+      W6  no segment joins J2 and J3
+      W7  the route runs from J1 to J2, not from J1 to J3
+
+      """
+    expect run_command("board wires")
+      == CommandResult { exit_code: 1, stdout, stderr: "cutlist: refused 5 wires\n" }
+  })
+}
+
+test "an allowance never comes from another row, or another connector at the same node"
+    with scenarios {
+  rows = """
+    W1,20,J1 B1 J2,J1,0,J2,32,
+    W2,20,J1 B1 J2,J1,,J2,,
+    W3,20,J2 B1 J3,J3,,J2,,
+    W4,20,J1 B1 J2,J1,9223372036854775807,J2,,
+    """
+  with_board(placed_board, rows, () => {
+    stdout = """
+      Gauge 20: 1 wire
+      Wire  Cut mm  From  To
+      W1      1485  J1    J2
+
+      Refused: 3 wires
+      W2  connector J2 has no allowance
+      W3  connector J3 has no allowance
+      W4  connector J2 has no allowance
+
+      """
+    expect run_command("board wires")
+      == CommandResult { exit_code: 1, stdout, stderr: "cutlist: refused 3 wires\n" }
+  })
+}
+
 // Unicode's white space, apart from the two characters that end a line.
 const spaces = "\t\u{b}\u{c} \u{85}\u{a0}\u{1680}\u{2000}\u{2001}\u{2002}\u{2003}\u{2004}\u{2005}"
   + "\u{2006}\u{2007}\u{2008}\u{2009}\u{200a}\u{2028}\u{2029}\u{202f}\u{205f}\u{3000}"
@@ -331,16 +387,16 @@ table Gauge | label: Str {
   lower     | "20 awg"
 }
 
-// Each connector's name, and the node that the layout puts it at. X and Y are only labels.
-table Name | node: Node? {
-  a        | :a
-  b        | :b
-  c        | :c
-  d        | :d
-  p        | :c
-  q        | :c
-  x        | none
-  y        | none
+// Each connector's name, and what the layout says of it. X and Y are only labels.
+table Name | node: Node? | allowance: Int? {
+  a        | :a          | 21
+  b        | :b          | none
+  c        | :c          | none
+  d        | :d          | none
+  p        | :c          | 32
+  q        | :c          | 0
+  x        | none        | none
+  y        | none        | none
 }
 
 // Few routes end at a node that's drawn by itself, so a connector may take its name from an end.
@@ -351,7 +407,7 @@ data Planned {
   start: Node,
   steps: List<Step>,
   connectors: (Connector, Connector),
-  allowances: (u8, u8),
+  allowances: (u8?, u8?),
   loops: List<u8>,
 }
 
@@ -412,7 +468,7 @@ fn model_outcome(wire: Planned) -> ModelOutcome {
     if node is :x | :y { return :refused("node {label(node)} isn't on the board") }
   }
 
-  var length = Int(wire.allowances.0) + Int(wire.allowances.1)
+  var length = 0
   for at in 1..route.size {
     length += model_segment(route[at - 1], route[at])
       else return :refused("no segment joins {label(route[at - 1])} and {label(route[at])}")
@@ -425,6 +481,12 @@ fn model_outcome(wire: Planned) -> ModelOutcome {
   if not good_ends.has((first, last)) and not good_ends.has((last, first)) {
     ends = "from {label(first)} to {label(last)}"
     return :refused("the route runs {ends}, not from {from.label()} to {to.label()}")
+  }
+
+  for (connector, typed) in [(from, wire.allowances.0), (to, wire.allowances.1)] {
+    length += typed.map(allowance => Int(allowance))
+      else connector.allowance
+      else return :refused("connector {connector.label()} has no allowance")
   }
 
   for extra in wire.loops { length += Int(extra) }
@@ -461,11 +523,13 @@ fn model_run(planned: [Planned]) -> CommandResult {
   CommandResult { exit_code: 1, stdout: sections.join("\n"), stderr }
 }
 
+fn cell_for(allowance: u8?) -> Text { allowance.map(length => "{length}") else "" }
+
 fn row_for(number: Int, wire: Planned) -> Text {
   route = route_of(wire).map(label).join(" ")
   loops = wire.loops.map(extra => "{extra}").join("+")
   (from, to) = connectors_of(wire)
-  ends = "{from.label()},{wire.allowances.0},{to.label()},{wire.allowances.1}"
+  ends = "{from.label()},{cell_for(wire.allowances.0)},{to.label()},{cell_for(wire.allowances.1)}"
   "W{number},{wire.gauge.label},{route},{ends},{loops}\n"
 }
 
@@ -496,6 +560,7 @@ test "every pair of connectors is tried on every pair of route ends" with scenar
     for end in Node.all {
       planned.push(Planned { ..jumper, steps: [:jump(end)] })
       planned.push(Planned { ..jumper, steps: [:jump(:b), :jump(end)] })
+      planned.push(Planned { ..jumper, steps: [:jump(end)], allowances: (none, none) })
     }
   }
 

@@ -34,8 +34,8 @@ pub spec fn is_measured(entry: Entry) -> Bool {
   }
 }
 
-// The module found this wire's whole route, which ends at its connectors, and the length is the
-// least multiple of 5 mm that covers it.
+// The module found this wire's whole route, which ends at its connectors, both allowances were
+// given, and the length is the least multiple of 5 mm that covers it.
 pub spec fn is_right_length(wire: Wire, length: Int) -> Bool {
   any Geometry.survey(_, route, from, to) returned :ok(answer) {
     route == wire.route
@@ -43,6 +43,7 @@ pub spec fn is_right_length(wire: Wire, length: Int) -> Bool {
       and to == wire.to.connector
       and outcomes.is_on_board(answer)
       and outcomes.ends_at_connectors(wire, answer)
+      and outcomes.has_allowances(wire, answer)
       and length % 5 == 0
       and length - 5 < outcomes.raw_length(wire, answer) <= length
   }

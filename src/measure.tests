@@ -1,7 +1,7 @@
 // A crash shows up as a panic in the call that it interrupts, so these tests panic in front of the
 // real Python module. test/crashes.py kills the real process.
 import sim
-import ./board { BadLayout, Connector }
+import ./board { BadLayout, Connector, ConnectorLine }
 import ./wires { End }
 
 const layout = "node A 0 0\nnode B 0 101\nnode C 0 303\nsegment A B\nsegment B C"
@@ -78,9 +78,16 @@ test "a module that keeps dying as it loads stops the run" {
   expect measured_despite([10]) fails GeometryFailed { trouble: :keeps_failing, wire: none }
 }
 
-fn answer(on_board: List<Bool>, segments: List<Int?>) -> Geometry.survey {
-  :ok(Survey { on_board, segments, from: Connector {}, to: Connector {} })
+fn answer(
+  on_board: List<Bool>,
+  segments: List<Int?>,
+  from: Connector = Connector {},
+  to: Connector = Connector {},
+) -> Geometry.survey {
+  :ok(Survey { on_board, segments, from, to })
 }
+
+const negative_allowance = Connector { line: ConnectorLine { node: "A", allowance: -1 } }
 
 test "an impossible answer stops the run" {
   sim.allow_panics(1)
@@ -90,6 +97,8 @@ test "an impossible answer stops the run" {
       answer([true, true], [-101]),
       answer([true, true], []),
       answer([true], [101]),
+      answer([true, true], [101], from: negative_allowance),
+      answer([true, true], [101], to: negative_allowance),
       :failed(BadLayout { line: 1, reason: "it loaded before" }),
       :malformed,
     )

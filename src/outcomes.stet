@@ -1,10 +1,16 @@
 // Decides what becomes of one wire, from what the board says about its route and connectors.
-import ./board { Survey }
+import ./board { Connector, Survey }
 import ./lengths { Millimetres, cut_length, longest_cut }
-import ./wires { Wire }
+import ./wires { End, Wire }
 
 pub type Outcome = cut(Millimetres) | refused(Refusal)
-pub type Refusal = unknown_node(Text) | no_segment(Text, Text) | wrong_ends | too_long
+
+pub type Refusal =
+  | unknown_node(Text)
+  | no_segment(Text, Text)
+  | wrong_ends
+  | no_allowance(Text)
+  | too_long
 
 pub spec fn is_on_board(survey: Survey) -> Bool {
   survey.on_board.all(found => found) and survey.segments.all(segment => segment is not none)
@@ -21,21 +27,44 @@ pub spec fn ends_at_connectors(wire: Wire, survey: Survey) -> Bool {
   }
 }
 
+spec fn has_allowance(end: End, connector: Connector) -> Bool {
+  end.allowance is not none or connector.line is not none
+}
+
+pub spec fn has_allowances(wire: Wire, survey: Survey) -> Bool {
+  has_allowance(wire.from, survey.from) and has_allowance(wire.to, survey.to)
+}
+
+// A filled cell wins, even 0, and an empty one takes the connector's line. With neither, the wire
+// is never cut.
+spec fn given_allowance(end: End, connector: Connector) -> Int {
+  match (end.allowance, connector.line) {
+    (some(typed), _) => typed
+    (none, some(line)) => line.allowance
+    (none, none) => 0
+  }
+}
+
+// All that a wire needs beyond its route.
+pub spec fn extras(wire: Wire, survey: Survey) -> Int {
+  given_allowance(wire.from, survey.from) + given_allowance(wire.to, survey.to) + wire.loops.sum()
+}
+
 pub spec fn raw_length(wire: Wire, survey: Survey) -> Int {
-  survey.segments.sum(segment => segment else 0)
-    + wire.from.allowance
-    + wire.to.allowance
-    + wire.loops.sum()
+  survey.segments.sum(segment => segment else 0) + extras(wire, survey)
 }
 
 pub fn decide(wire: Wire, survey: Survey) -> Outcome {
   require survey.on_board.size == wire.route.size, survey.segments.size == wire.route.size - 1
   require survey.segments.all(segment => segment is not some(length) or length > 0)
+  require survey.from.is_possible(), survey.to.is_possible()
 
-  // A wire gets a length just when its whole route is on the board and ends at its connectors.
+  // A wire gets a length just when its whole route is on the board and ends at its connectors, and
+  // both of those have an allowance.
   claim (result is :cut(_))
     == (is_on_board(survey)
       and ends_at_connectors(wire, survey)
+      and has_allowances(wire, survey)
       and raw_length(wire, survey) <= longest_cut)
 
   // That length is the smallest multiple of 5 mm at or above the raw length.
@@ -50,7 +79,7 @@ pub fn decide(wire: Wire, survey: Survey) -> Outcome {
   claim if result is :cut(length)
       and survey.from.node(wire.from.connector) is some(from)
       and survey.to.node(wire.to.connector) is some(to) {
-    from == to or length > wire.from.allowance + wire.to.allowance + wire.loops.sum()
+    from == to or length > extras(wire, survey)
   }
 
   // A refusal names the first unknown node, or else the first pair that no segment joins.
@@ -72,19 +101,29 @@ pub fn decide(wire: Wire, survey: Survey) -> Outcome {
     }
   }
 
-  // After those comes a route that misses a connector, and last a length that's too large.
+  // After those comes a route that misses a connector, then a missing allowance, and last a length
+  // that's too large.
   claim (result is :refused(:wrong_ends))
     == (is_on_board(survey) and not ends_at_connectors(wire, survey))
+  claim (result is :refused(:no_allowance(_)))
+    == (is_on_board(survey)
+      and ends_at_connectors(wire, survey)
+      and not has_allowances(wire, survey))
+  claim if result is :refused(:no_allowance(name)) {
+    name
+      == if has_allowance(wire.from, survey.from) { wire.to.connector } else { wire.from.connector }
+  }
+
   claim if result is :refused(:too_long) {
     is_on_board(survey) and raw_length(wire, survey) > longest_cut
   }
 
   if survey.on_board.find(false) is some(at) { return :refused(:unknown_node(wire.route[at])) }
 
-  var parts: List<Millimetres> = [wire.from.allowance, wire.to.allowance]
+  var lengths = List<Millimetres>()
   for at, segment in survey.segments {
     length = segment else return :refused(:no_segment(wire.route[at], wire.route[at + 1]))
-    parts.push(length)
+    lengths.push(length)
   }
 
   (first, last) = wire.route_ends()
@@ -92,8 +131,25 @@ pub fn decide(wire: Wire, survey: Survey) -> Outcome {
     return :refused(:wrong_ends)
   }
 
-  parts.extend(wire.loops)
+  add_up(wire, survey, lengths)
+}
+
+// Decides about a wire whose route is good, and has segments of these lengths.
+fn add_up(wire: Wire, survey: Survey, take lengths: List<Millimetres>) -> Outcome {
+  require survey.from.is_possible(), survey.to.is_possible()
+
+  from = allowance(wire.from, survey.from) else return :refused(:no_allowance(wire.from.connector))
+  to = allowance(wire.to, survey.to) else return :refused(:no_allowance(wire.to.connector))
+  parts = lengths + [from, to] + wire.loops
   if cut_length(parts) is some(length) { :cut(length) } else { :refused(:too_long) }
+}
+
+fn allowance(end: End, connector: Connector) -> Millimetres? {
+  require connector.is_possible()
+
+  if end.allowance is some(typed) { return typed }
+  line = try connector.line
+  line.allowance
 }
 
 // Whether `from` may sit at `start`, and `to` at `end`. Any node suits a connector that's only a

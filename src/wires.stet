@@ -5,7 +5,8 @@ import ./lengths { Millimetres }
 
 pub type Route = List<Text> where it.size > 0
 
-pub data End { connector: Text, allowance: Millimetres }
+// `allowance` is none if its cell is empty, which leaves it to the layout.
+pub data End { connector: Text, allowance: Millimetres? }
 
 pub data Wire {
   name: Text,
@@ -99,7 +100,10 @@ fn read_route(row: Row) -> Route {
 
 fn read_end(row: Row, connector_column: Str, allowance_column: Str) -> End {
   connector = filled_cell(row, connector_column)
-  allowance = parse_length(filled_cell(row, allowance_column))
+  text = cell(row, allowance_column)
+  if text.is_empty() { return End { connector, allowance: none } }
+
+  allowance = parse_length(text)
     else fail mistake(row, "{allowance_column} must be whole millimetres, such as 25")
   End { connector, allowance }
 }

@@ -46,12 +46,18 @@ test "two columns that are ignored may share a name" {
   expect parse(heading.trim() + ",Pin,Pin\nW1,20 AWG,A B C,J1,25,J2,0,100+50,3,7\n") == [first_wire]
 }
 
-test "only the loops may be empty" {
+test "only the allowances and the loops may be empty" {
   expect complaint(heading + ",20,A B,J1,1,J2,1,") == "2: wire is empty"
   expect complaint(heading + "W1,,A B,J1,1,J2,1,") == "2: gauge is empty"
   expect complaint(heading + "W1,20, ,J1,1,J2,1,") == "2: route is empty"
   expect complaint(heading + "W1,20,A B,,1,J2,1,") == "2: from is empty"
-  expect complaint(heading + "W1,20,A B,J1,1,J2,,") == "2: to_allowance is empty"
+  expect complaint(heading + "W1,20,A B,J1,1,,1,") == "2: to is empty"
+}
+
+test "an empty allowance is left to the layout, and isn't 0" {
+  empty = each("", " ", "\u{a0}")
+  expect parse(heading + "W1,20 AWG,A B C,J1,{empty},J2,0,100+50")
+    == [Wire { ..first_wire, from: End { connector: "J1", allowance: none } }]
 }
 
 test "a length is never guessed" {
@@ -116,15 +122,17 @@ fn listable(number: Int, wire: Wire) -> Wire {
   }
 }
 
+fn allowance_cell(end: End) -> Text { end.allowance.map(length => "{length}") else "" }
+
 fn cells_of(wire: Wire) -> List<Text> {
   [
     wire.name,
     wire.gauge,
     wire.route.join(" "),
     wire.from.connector,
-    "{wire.from.allowance}",
+    allowance_cell(wire.from),
     wire.to.connector,
-    "{wire.to.allowance}",
+    allowance_cell(wire.to),
     wire.loops.map(length => "{length}").join("+"),
   ]
 }

@@ -50,5 +50,16 @@ for connector in ["J1", "S1"]:
         run = build.run(f"Formboard.has_node = lambda board, name: {found} if name == '{connector}' else True")
         expect_no_list(run, KEEPS_FAILING.format("W1"), (connector, found))
 
+
+def with_line(line):
+    """Gives a line to S1, which is W1's `to`."""
+    return build.run(f"Formboard.connector = lambda board, name: {line} if name == 'S1' else None")
+
+
+expect_list(with_line("('B', 0)"), CUT_LIST)
+expect_no_list(with_line("('B', -1)"), IMPOSSIBLE.format("W1"), "a negative allowance")
+for line in ["('B', True)", "('B', 2.5)", "('B', '5')", "('B', None)", "('B', 2**63)", "(None, 5)", "False"]:
+    expect_no_list(with_line(line), KEEPS_FAILING.format("W1"), line)
+
 # What the module prints isn't part of the list.
 expect_list(build.run("print('formgeom 1.0', flush=True)"), CUT_LIST)
