@@ -4,6 +4,8 @@ pub foreign type Board
 
 pub data BadLayout { line: Int, reason: Text }
 
+pub data Segment { start: Text, end: Text, length: Int }
+
 // A `connector` line of the layout.
 pub data ConnectorLine { node: Text, allowance: Int }
 
