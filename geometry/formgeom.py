@@ -65,6 +65,10 @@ class Formboard:
         """Returns the node and the allowance that the connector's line gives, or None if it has no line."""
         return self._connectors.get(name)
 
+    def segments(self):
+        """Returns the two nodes of each segment, once however often it was listed."""
+        return list(self._lengths)
+
     def segment_length(self, start, end):
         """Returns the length in whole millimetres, or None if no segment joins the two nodes."""
         return self._lengths.get(_either_way(start, end))

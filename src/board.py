@@ -4,7 +4,7 @@ import io
 from itertools import pairwise
 
 import formgeom
-from stet import BadLayout, Connector, ConnectorLine, Survey
+from stet import BadLayout, Connector, ConnectorLine, Segment, Survey
 
 
 class Board:
@@ -24,14 +24,26 @@ class Board:
         except formgeom.LayoutError as error:
             raise BadLayout(error.line, error.reason) from None
 
+    def segments(self):
+        return self._ask(_segments)
+
     def survey(self, route, from_connector, to_connector):
+        return self._ask(_survey, route, from_connector, to_connector)
+
+    def _ask(self, question, *arguments):
         self.load()
         try:
-            return _survey(self._formboard, route, from_connector, to_connector)
+            return question(self._formboard, *arguments)
         except BaseException:
             # The process lives on, but the board may be damaged, so the next call loads it again.
             self._formboard = None
             raise
+
+
+def _segments(formboard):
+    segments = [Segment(start, end, formboard.segment_length(start, end)) for start, end in formboard.segments()]
+    _refuse_bools(segment.length for segment in segments)
+    return segments
 
 
 def _survey(formboard, route, from_connector, to_connector):

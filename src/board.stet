@@ -40,7 +40,7 @@ pub data Survey {
 // negative.
 pub spec fn Survey.is_possible_for(self, route: [Text]) -> Bool {
   @on_board.size == route.size
-    and @segments.size == route.size - 1
+    and @segments.size == max(route.size - 1, 0)
     and @segments.all(segment => segment is not some(length) or length > 0)
     and @from.is_possible()
     and @to.is_possible()
@@ -53,10 +53,15 @@ pub port Geometry {
   // Loads the layout now, to find any mistake in it.
   Board.load(self) readonly within forever -> ok | failed(BadLayout)
 
+  // All the board's segments, which are what a route is found from.
+  Board.segments(self) readonly within forever -> ok(List<Segment>) | failed(BadLayout)
+    guarded claim if result is :ok(segments) { segments.all(segment => segment.length > 0) }
+
+  // With an empty route, this only asks about the connectors.
   Board.survey(self, route: [Text], from_connector: Str, to_connector: Str) readonly within forever
     -> ok(Survey) | failed(BadLayout)
     guarded claim if result is :ok(survey) {
-      survey.on_board.size == route.size and survey.segments.size == route.size - 1
+      survey.on_board.size == route.size and survey.segments.size == max(route.size - 1, 0)
     }
     guarded claim if result is :ok(survey) {
       survey.segments.all(segment => segment is not some(length) or length > 0)

@@ -36,6 +36,13 @@ test "a segment that's listed twice counts once" {
   expect segments(layout + "\nsegment A B\nsegment B A", ["A", "B"]) == [500]
 }
 
+test "the board lists each segment once, with its length" {
+  expect Board.open(layout + "\nsegment B A").segments() == :ok([
+    Segment { start: "A", end: "B", length: 500 },
+    Segment { start: "B", end: "C", length: 2 },
+  ])
+}
+
 test "a survey shows unknown nodes and missing segments" {
   expect survey_of(layout, ["island", "A", "A", "B", "b"]) == Survey {
     on_board: [true, true, true, true, false],

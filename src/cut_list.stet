@@ -95,6 +95,9 @@ fn explain(refused: Refused) -> Text {
       connectors = "from {wire.from.connector} to {wire.to.connector}"
       "the route runs from {first} to {last}, not {connectors}"
     }
+    :unknown_connector(connector) => "connector {connector} isn't on the board"
+    :no_route => "no route joins {wire.from.connector} and {wire.to.connector}"
+    :several_routes => "more than one route joins {wire.from.connector} and {wire.to.connector}"
     :no_allowance(connector) => "connector {connector} has no allowance"
     :too_long => "its length is too large to work out"
   }

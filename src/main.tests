@@ -306,6 +306,90 @@ test "an allowance never comes from another row, or another connector at the sam
   })
 }
 
+test "an empty route is found on the board" with scenarios {
+  rows = """
+    W1,20,,J1,,P2,,
+    W2,16,,J1,,P3,,100+50
+    W3,20,,P2,,P3,,75
+    W4,20,,S1,,P3,,
+    W5,16,,J2,10,B1,1,
+    """
+  with_board(placed_board, rows, () => {
+    stdout = """
+      Gauge 20: 3 wires
+      Wire  Cut mm  From  To
+      W1      1510  J1    P2
+      W3      1405  P2    P3
+      W4       445  S1    P3
+
+      Gauge 16: 2 wires
+      Wire  Cut mm  From  To
+      W2      1220  J1    P3
+      W5       865  J2    B1
+
+      """
+    expect run_command("board wires") == CommandResult { stdout }
+  })
+}
+
+test "an empty route's fault outranks a missing allowance, which outranks length" with scenarios {
+  board = example_board + """
+    node J9 0 900
+    connector J1 J1 25
+    connector P2 J2 32
+    connector P9 J9 20
+    """
+  rows = """
+    W1,20,,J1,,P2,,
+    W2,20,,J1,,j2,32,
+    W3,20,,J1,,P9,,
+    W4,20,,S1,,S2,,
+    W5,20,,J1,,J3,,
+    W6,20,,J2,,J3,,
+    W7,20,,J9,,J1,,
+    W8,20,,J1,9223372036854775807,J3,,
+    W9,20,,J1,9223372036854775807,P2,,
+    """
+  with_board(board, rows, () => {
+    stdout = """
+      Gauge 20: 1 wire
+      Wire  Cut mm  From  To
+      W1      1510  J1    P2
+
+      Refused: 8 wires
+      W2  connector j2 isn't on the board
+      W3  no route joins J1 and P9
+      W4  connector S1 isn't on the board
+      W5  connector J3 has no allowance
+      W6  connector J2 has no allowance
+      W7  no route joins J9 and J1
+      W8  connector J3 has no allowance
+      W9  its length is too large to work out
+
+      """
+    expect run_command("board wires")
+      == CommandResult { exit_code: 1, stdout, stderr: "cutlist: refused 8 wires\n" }
+  })
+}
+
+test "a route that could go either way round a ring is refused until it's typed" with scenarios {
+  rows = "W1,20,,J1,,P2,,\nW2,20,J1 B1 J3 J2,J1,,P2,,\nW3,20,,J1,,S1,,\n"
+  with_board(placed_board + "segment J2 J3", rows, () => {
+    stdout = """
+      Gauge 20: 2 wires
+      Wire  Cut mm  From  To
+      W2      1800  J1    P2
+      W3       625  J1    S1
+
+      Refused: 1 wire
+      W1  more than one route joins J1 and P2
+
+      """
+    expect run_command("board wires")
+      == CommandResult { exit_code: 1, stdout, stderr: "cutlist: refused 1 wire\n" }
+  })
+}
+
 // Unicode's white space, apart from the two characters that end a line.
 const spaces = "\t\u{b}\u{c} \u{85}\u{a0}\u{1680}\u{2000}\u{2001}\u{2002}\u{2003}\u{2004}\u{2005}"
   + "\u{2006}\u{2007}\u{2008}\u{2009}\u{200a}\u{2028}\u{2029}\u{202f}\u{205f}\u{3000}"

@@ -2,8 +2,9 @@
 import reopen
 import runtime
 import tasks
-import ./board { Board, Geometry, Survey }
+import ./board { Board, Geometry, Segment, Survey }
 import ./cut_list { Entry }
+import ./network { Network }
 import ./outcomes
 import ./wires { Wire }
 
@@ -12,7 +13,8 @@ pub const max_tries = 10
 
 pub type Trouble = keeps_failing | impossible_answer
 
-// `wire` is the one being measured, or none while the layout is first loaded.
+// `wire` is the one being measured, or none while the layout is first loaded and its segments
+// listed.
 pub data GeometryFailed { trouble: Trouble, wire: Text? }
 
 // Opens a board that's rebuilt after a crash. Only main's own task may call this.
@@ -68,9 +70,19 @@ pub fn measure_wires(board: Board, wires: [Wire]) -> List<Entry> {
 
   load(board)
 
+  // A list of typed routes has no use for the rest of the board.
+  routes = Network(if wires.any(wire => wire.route.is_empty()) { segments(board) } else { [] })
+
   var entries = List<Entry>()
   for wire in wires {
-    entries.push(Entry { wire, outcome: outcomes.decide(wire, survey(board, wire)) })
+    answer = survey(board, wire)
+    outcome = if wire.route.is_empty() {
+      outcomes.decide_found(wire, answer, routes)
+    } else {
+      outcomes.decide(wire, answer)
+    }
+
+    entries.push(Entry { wire, outcome })
   }
 
   entries
@@ -81,6 +93,14 @@ fn load(board: Board) {
     :ok => {}
     :failed(mistake) => fail mistake
     :malformed => fail GeometryFailed { trouble: :impossible_answer, wire: none }
+    :timed_out | :canceled => panic("nothing limits or cancels a run")
+  }
+}
+
+fn segments(board: Board) -> List<Segment> {
+  match ask(none, () => board.segments()) {
+    :ok(answer) => answer
+    :failed(_) | :malformed => fail GeometryFailed { trouble: :impossible_answer, wire: none }
     :timed_out | :canceled => panic("nothing limits or cancels a run")
   }
 }

@@ -4,7 +4,8 @@ import sim
 import ./board { BadLayout, Connector, ConnectorLine }
 import ./wires { End }
 
-const layout = "node A 0 0\nnode B 0 101\nnode C 0 303\nsegment A B\nsegment B C"
+const layout =
+  "node A 0 0\nnode B 0 101\nnode C 0 303\nsegment A B\nsegment B C" + "\nconnector P1 C 32"
 
 fn wire(name: Str, route: Str) -> Wire {
   end = End { connector: "J1", allowance: 10 }
@@ -12,7 +13,13 @@ fn wire(name: Str, route: Str) -> Wire {
 }
 
 fn measured() -> List<outcomes.Outcome> {
-  harness = [wire("W1", "A B"), wire("W2", "A C"), wire("W3", "C B A")]
+  found = Wire {
+    ..wire("W4", ""),
+    from: End { connector: "P1", allowance: none },
+    to: End { connector: "A", allowance: 10 },
+  }
+
+  harness = [wire("W1", "A B"), wire("W2", "A C"), wire("W3", "C B A"), found]
   measure_wires(open_board(layout), harness).map(entry => entry.outcome)
 }
 
@@ -20,6 +27,7 @@ const uninterrupted: List<outcomes.Outcome> = [
   :cut(125),
   :refused(:no_segment("A", "C")),
   :cut(325),
+  :cut(345),
 ]
 
 // Says whether each call crashes. Once the list runs out, none does.
@@ -39,13 +47,19 @@ Crashing is Geometry {
     board.load()
   }
 
+  fn segments(self, board: Board) -> Geometry.segments {
+    if Crashes.next() { panic("the module died") }
+    board.segments()
+  }
+
   fn survey(self, board: Board, route: [Text], from: Str, to: Str) -> Geometry.survey {
     if Crashes.next() { panic("the module died") }
     board.survey(route, from, to)
   }
 }
 
-// Measures with this many crashes at each question in turn, starting with the load.
+// Measures with this many crashes at each question in turn, starting with the load and the
+// segments.
 fn measured_despite(counts: [Int]) -> List<outcomes.Outcome> {
   sim.allow_panics(counts.sum())
   var crashes = Deque<Bool>()
@@ -59,16 +73,16 @@ fn measured_despite(counts: [Int]) -> List<outcomes.Outcome> {
 
 type FewCrashes = Int where 0 <= it <= 9
 
-test "crashes don't change any wire's outcome" (counts: [FewCrashes; 4]) {
+test "crashes don't change any wire's outcome" (counts: [FewCrashes; 6]) {
   expect measured_despite(counts.map(count => count)) == uninterrupted
 }
 
 test "each question gets ten tries of its own" {
-  expect measured_despite([9, 9, 9, 9]) == uninterrupted
+  expect measured_despite([9, 9, 9, 9, 9, 9]) == uninterrupted
 }
 
 test "a module that keeps dying at one wire stops the run" {
-  expect measured_despite([0, 0, 10]) fails GeometryFailed {
+  expect measured_despite([0, 0, 0, 10]) fails GeometryFailed {
     trouble: :keeps_failing,
     wire: some("W2"),
   }
@@ -76,6 +90,15 @@ test "a module that keeps dying at one wire stops the run" {
 
 test "a module that keeps dying as it loads stops the run" {
   expect measured_despite([10]) fails GeometryFailed { trouble: :keeps_failing, wire: none }
+}
+
+test "a module that keeps dying as it lists the segments stops the run" {
+  expect measured_despite([0, 10]) fails GeometryFailed { trouble: :keeps_failing, wire: none }
+}
+
+test "the segments aren't asked for if every route is typed" {
+  _ = measure_wires(open_board(layout), [wire("W1", "A B")])
+  expect Geometry.segments never called
 }
 
 fn answer(
@@ -108,5 +131,18 @@ test "an impossible answer stops the run" {
 
 test "an impossible answer to the load stops the run" {
   Geometry.load.answer_next(:malformed)
+  expect measured() fails GeometryFailed { trouble: :impossible_answer, wire: none }
+}
+
+test "an impossible list of segments stops the run" {
+  sim.allow_panics(1)
+  Geometry.segments.answer_next(
+    each(
+      :ok([Segment { start: "A", end: "B", length: 0 }]),
+      :ok([Segment { start: "A", end: "B", length: -101 }]),
+      :failed(BadLayout { line: 1, reason: "it loaded before" }),
+      :malformed,
+    )
+  )
   expect measured() fails GeometryFailed { trouble: :impossible_answer, wire: none }
 }

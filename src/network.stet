@@ -5,6 +5,7 @@
 // follows links alone, so finding it takes one step for each of its segments.
 import graph
 import ./board { Segment }
+import ./lengths { Millimetres }
 
 // The segment from a node to its parent, which has a smaller number.
 type Link { parent: Size, segment: Size }
@@ -20,7 +21,7 @@ pub type Network {
 }
 
 // A route's nodes, and the millimetres from each to the next.
-pub data Found { nodes: List<Text>, lengths: List<Int> }
+pub data Found { nodes: List<Text>, lengths: List<Millimetres> }
 
 pub type Search = only(Found) | no_route | several_routes
 

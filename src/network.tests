@@ -10,7 +10,7 @@ fn segments_of(pairs: Str) -> List<Segment> {
 
 fn search(pairs: Str, from: Str, to: Str) -> Search { Network(segments_of(pairs)).search(from, to) }
 
-fn only(nodes: Str, lengths: List<Int>) -> Search {
+fn only(nodes: Str, lengths: List<Millimetres>) -> Search {
   :only(Found { nodes: nodes.words().map(node => copy node), lengths })
 }
 

@@ -1,14 +1,21 @@
 // Decides what becomes of one wire, from what the board says about its route and connectors.
 import ./board { Connector, Survey }
 import ./lengths { Millimetres, cut_length, longest_cut }
+import ./network { Network }
 import ./wires { End, Wire }
 
 pub type Outcome = cut(Millimetres) | refused(Refusal)
 
 pub type Refusal =
+  // The faults of a typed route.
   | unknown_node(Text)
   | no_segment(Text, Text)
   | wrong_ends
+  // The faults of an empty one.
+  | unknown_connector(Text)
+  | no_route
+  | several_routes
+  // The faults of a wire whose route is good.
   | no_allowance(Text)
   | too_long
 
@@ -54,6 +61,7 @@ pub spec fn raw_length(wire: Wire, survey: Survey) -> Int {
   survey.segments.sum(segment => segment else 0) + extras(wire, survey)
 }
 
+// Decides about a wire whose route was typed.
 pub fn decide(wire: Wire, survey: Survey) -> Outcome {
   require survey.on_board.size == wire.route.size, survey.segments.size == wire.route.size - 1
   require survey.segments.all(segment => segment is not some(length) or length > 0)
@@ -132,6 +140,20 @@ pub fn decide(wire: Wire, survey: Survey) -> Outcome {
   }
 
   add_up(wire, survey, lengths)
+}
+
+// Decides about a wire whose route is empty.
+pub fn decide_found(wire: Wire, survey: Survey, routes: Network) -> Outcome {
+  require survey.from.is_possible(), survey.to.is_possible()
+
+  from = survey.from.node(wire.from.connector)
+    else return :refused(:unknown_connector(wire.from.connector))
+  to = survey.to.node(wire.to.connector) else return :refused(:unknown_connector(wire.to.connector))
+  match routes.search(from, to) {
+    :only(found) => add_up(wire, survey, found.lengths)
+    :no_route => :refused(:no_route)
+    :several_routes => :refused(:several_routes)
+  }
 }
 
 // Decides about a wire whose route is good, and has segments of these lengths.

@@ -3,22 +3,25 @@ import csv
 import unicode
 import ./lengths { Millimetres }
 
-pub type Route = List<Text> where it.size > 0
-
 // `allowance` is none if its cell is empty, which leaves it to the layout.
 pub data End { connector: Text, allowance: Millimetres? }
 
 pub data Wire {
   name: Text,
   gauge: Text,
-  route: Route,
+  // The nodes that the planner typed. If there are none, the route is found on the board.
+  route: List<Text>,
   from: End,
   to: End,
   loops: List<Millimetres> = [],
 }
 
-// The route's first and last nodes, which are the same if it has only one.
-pub fn Wire.route_ends(self) -> (Str, Str) { (@route[0], @route[@route.size - 1]) }
+// The typed route's first and last nodes, which are the same if it has only one.
+pub fn Wire.route_ends(self) -> (Str, Str) {
+  require not @route.is_empty()
+
+  (@route[0], @route[@route.size - 1])
+}
 
 pub data BadWireList { line: Int, reason: Text }
 
@@ -86,16 +89,11 @@ fn read_wire(row: Row) -> Wire {
   Wire {
     name: filled_cell(row, "wire"),
     gauge: filled_cell(row, "gauge"),
-    route: read_route(row),
+    route: unicode.words(cell(row, "route")).map(node => copy node),
     from: read_end(row, "from", "from_allowance"),
     to: read_end(row, "to", "to_allowance"),
     loops: read_loops(row),
   }
-}
-
-fn read_route(row: Row) -> Route {
-  nodes: List<Text> = unicode.words(cell(row, "route")).map(node => copy node)
-  Route.of(nodes) else fail mistake(row, "route is empty")
 }
 
 fn read_end(row: Row, connector_column: Str, allowance_column: Str) -> End {

@@ -33,6 +33,8 @@ test "a spreadsheet's export is read" {
 test "every column is required" {
   expect complaint("") == "1: there's no column named wire"
   expect complaint(heading.replace("loops", "loop")) == "1: there's no column named loops"
+  expect complaint(heading.replace("route,", "") + "W1,20,J1,,P2,,\n")
+    == "1: there's no column named route"
 }
 
 test "a column can't be given twice" {
@@ -46,12 +48,17 @@ test "two columns that are ignored may share a name" {
   expect parse(heading.trim() + ",Pin,Pin\nW1,20 AWG,A B C,J1,25,J2,0,100+50,3,7\n") == [first_wire]
 }
 
-test "only the allowances and the loops may be empty" {
+test "only the route, the allowances and the loops may be empty" {
   expect complaint(heading + ",20,A B,J1,1,J2,1,") == "2: wire is empty"
   expect complaint(heading + "W1,,A B,J1,1,J2,1,") == "2: gauge is empty"
-  expect complaint(heading + "W1,20, ,J1,1,J2,1,") == "2: route is empty"
   expect complaint(heading + "W1,20,A B,,1,J2,1,") == "2: from is empty"
   expect complaint(heading + "W1,20,A B,J1,1,,1,") == "2: to is empty"
+}
+
+test "an empty route is left to the board" {
+  empty = each("", " ", "\u{a0}")
+  expect parse(heading + "W1,20 AWG,{empty},J1,25,J2,0,100+50")
+    == [Wire { ..first_wire, route: [] }]
 }
 
 test "an empty allowance is left to the layout, and isn't 0" {
