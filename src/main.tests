@@ -1,15 +1,21 @@
 // These tests run the real main and the real Python module, with files on a simulated machine.
 import server/scenarios { CommandResult, run_command, start_command, write_file }
 
-// A-B is 500 mm, B-C is 201 mm and B-D is 2 mm.
+// A-B is 500 mm, B-C is 201 mm and B-D is 2 mm. D, E and F make a ring, and no segment reaches G.
 const layout = """
   node A 0 0
   node B 300 400
   node C 300 601
   node D 301 401
+  node E 301 501
+  node F 401 401
+  node G 0 900
   segment A B
   segment B C
   segment B D
+  segment D E
+  segment E F
+  segment F D
   connector A A 21
   connector P C 32
   connector Q C 0
@@ -459,7 +465,7 @@ test "a command line without both files is rejected" with scenarios {
 }
 
 // X and Y aren't on the board.
-type Node = a | b | c | d | x | y
+type Node = a | b | c | d | e | f | g | x | y
 
 // A jump may go anywhere. Few routes of jumps alone are on the board, so `follow` takes a segment.
 type Step = follow(u8) | jump(Node)
@@ -477,6 +483,9 @@ table Name | node: Node? | allowance: Int? {
   b        | :b          | none
   c        | :c          | none
   d        | :d          | none
+  e        | :e          | none
+  f        | :f          | none
+  g        | :g          | none
   p        | :c          | 32
   q        | :c          | 0
   x        | none        | none
@@ -493,16 +502,22 @@ data Planned {
   connectors: (Connector, Connector),
   allowances: (u8?, u8?),
   loops: List<u8>,
+  // The route's cell is left empty, so `start` and `steps` only choose the connectors.
+  is_left_empty: Bool = false,
 }
 
 table model_segment(start: Node, end: Node) -> Int? {
-  :a | :b => 500
-  :b | :a => 500
-  :b | :c => 201
-  :c | :b => 201
-  :b | :d => 2
-  :d | :b => 2
-  _  | _  => none
+  :a       | :b       => 500
+  :b       | :a       => 500
+  :b       | :c       => 201
+  :c       | :b       => 201
+  :b       | :d       => 2
+  :d       | :b       => 2
+  :d       | :e or :f => 100
+  :e or :f | :d       => 100
+  :e       | :f       => 142
+  :f       | :e       => 142
+  _        | _        => none
 }
 
 fn label(node: Node) -> Text { node.name.upper_ascii() }
@@ -540,14 +555,36 @@ fn named_after(node: Node) -> Name { Name.from_name(node.name) else panic("each 
 fn Name.label(self) -> Text { @name.upper_ascii() }
 
 fn model_places(connector: Name) -> List<Node> {
-  if connector.node is some(node) { [node] } else { [:a, :b, :c, :d] }
+  if connector.node is some(node) { [node] } else { [:a, :b, :c, :d, :e, :f, :g] }
 }
 
 type ModelOutcome = cut(Int) | refused(Text)
 
+// Every way on from `so_far` to `end` that passes no node twice.
+fn model_routes(so_far: [Node], end: Node) -> List<List<Node>> {
+  at = so_far[so_far.size - 1]
+  if at == end { return [copy so_far] }
+
+  Node.all
+    .filter(node => model_segment(at, node) is not none and not so_far.has(node))
+    .flat_map(node => model_routes(so_far + [node], end))
+}
+
 // The spec's rule, worked out the slow way.
 fn model_outcome(wire: Planned) -> ModelOutcome {
-  route = route_of(wire)
+  if not wire.is_left_empty { return model_typed(wire, route_of(wire)) }
+
+  (from, to) = connectors_of(wire)
+  start = from.node else return :refused("connector {from.label()} isn't on the board")
+  end = to.node else return :refused("connector {to.label()} isn't on the board")
+  match model_routes([start], end) {
+    [] => :refused("no route joins {from.label()} and {to.label()}")
+    [route] => model_typed(wire, route)
+    else => :refused("more than one route joins {from.label()} and {to.label()}")
+  }
+}
+
+fn model_typed(wire: Planned, route: [Node]) -> ModelOutcome {
   for node in route {
     if node is :x | :y { return :refused("node {label(node)} isn't on the board") }
   }
@@ -610,7 +647,7 @@ fn model_run(planned: [Planned]) -> CommandResult {
 fn cell_for(allowance: u8?) -> Text { allowance.map(length => "{length}") else "" }
 
 fn row_for(number: Int, wire: Planned) -> Text {
-  route = route_of(wire).map(label).join(" ")
+  route = if wire.is_left_empty { "" } else { route_of(wire).map(label).join(" ") }
   loops = wire.loops.map(extra => "{extra}").join("+")
   (from, to) = connectors_of(wire)
   ends = "{from.label()},{cell_for(wire.allowances.0)},{to.label()},{cell_for(wire.allowances.1)}"
@@ -645,6 +682,20 @@ test "every pair of connectors is tried on every pair of route ends" with scenar
       planned.push(Planned { ..jumper, steps: [:jump(end)] })
       planned.push(Planned { ..jumper, steps: [:jump(:b), :jump(end)] })
       planned.push(Planned { ..jumper, steps: [:jump(end)], allowances: (none, none) })
+    }
+  }
+
+  expect_model_list(planned)
+}
+
+test "every pair of connectors is tried with an empty route" with scenarios {
+  allowances: (u8?, u8?) = each((1, 2), (0, none), (none, 0), (none, none))
+  var planned = List<Planned>()
+  for from in Name.all {
+    for to in Name.all {
+      connectors = (Connector.named(from), Connector.named(to))
+      wire = Planned { gauge: :bare, start: :a, steps: [], connectors, allowances, loops: [7] }
+      planned.push(Planned { ..wire, is_left_empty: true })
     }
   }
 
