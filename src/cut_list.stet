@@ -5,9 +5,10 @@ import ./lengths { Millimetres }
 import ./outcomes { Outcome, Refusal }
 import ./wires { Wire }
 
-pub data Entry { wire: Wire, outcome: Outcome }
+// `route` is only kept if it's to be shown, since found routes can far outweigh both files.
+pub data Entry { wire: Wire, outcome: Outcome, route: Text? = none }
 
-pub data Cut { wire: Wire, length: Millimetres }
+pub data Cut { wire: Wire, length: Millimetres, route: Text? }
 pub data Refused { wire: Wire, reason: Refusal }
 
 pub type CutList {
@@ -20,7 +21,7 @@ pub fn CutList.new(entries: [Entry]) -> CutList {
   claim every entry in entries {
     match entry.outcome {
       :cut(length) => result.by_gauge.get(entry.wire.gauge) is some(group)
-        and group.has(Cut { wire: entry.wire, length })
+        and group.has(Cut { wire: entry.wire, length, route: entry.route })
       :refused(reason) => result.refused.has(Refused { wire: entry.wire, reason })
     }
   }
@@ -38,12 +39,14 @@ pub fn CutList.new(entries: [Entry]) -> CutList {
   // Only a wire that was given a length is listed with one, and only a refused one as refused.
   claim every _, group in result.by_gauge {
     every cut in group {
-      entries.has(Entry { wire: cut.wire, outcome: :cut(cut.length) })
+      entries.has(Entry { wire: cut.wire, outcome: :cut(cut.length), route: cut.route })
     }
   }
 
   claim every refused in result.refused {
-    entries.has(Entry { wire: refused.wire, outcome: :refused(refused.reason) })
+    any entry in entries {
+      entry.wire == refused.wire and entry.outcome == :refused(refused.reason)
+    }
   }
 
   CutList {
@@ -53,7 +56,11 @@ pub fn CutList.new(entries: [Entry]) -> CutList {
 }
 
 fn as_cut(entry: Entry) -> Cut? {
-  if entry.outcome is :cut(length) { Cut { wire: entry.wire, length } } else { none }
+  if entry.outcome is :cut(length) {
+    Cut { wire: entry.wire, length, route: entry.route }
+  } else {
+    none
+  }
 }
 
 fn as_refused(entry: Entry) -> Refused? {
@@ -68,8 +75,17 @@ pub fn CutList.text(self) -> Text {
 
 fn gauge_section(gauge: Str, cuts: [Cut]) -> Text {
   var rows: List<List<Text>> = [["Wire", "Cut mm", "From", "To"]]
+  if cuts.any(cut => cut.route is not none) { rows[0].push("Route") }
+
   for cut in cuts {
-    rows.push([cut.wire.name, "{cut.length}", cut.wire.from.connector, cut.wire.to.connector])
+    var row: List<Text> = [
+      cut.wire.name,
+      "{cut.length}",
+      cut.wire.from.connector,
+      cut.wire.to.connector,
+    ]
+    if cut.route is some(route) { row.push(route) }
+    rows.push(row)
   }
 
   heading("Gauge {gauge}", cuts.size) + unicode.format_table(rows, [:left, :right])

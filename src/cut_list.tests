@@ -46,3 +46,8 @@ test "a line break in a connector can't add a line to a refusal" {
   list = CutList.new([Entry { wire: broken, outcome: :refused(:wrong_ends) }])
   expect list.text().count("\n") == 2
 }
+
+test "a control character in a node's name can't reach the list through its route" {
+  shown = Entry { ..entry("W1", "20", :cut(5)), route: "A\u{1b}[2J B" }
+  expect not CutList.new([shown]).text().contains("\u{1b}")
+}

@@ -1,4 +1,4 @@
-// cutlist LAYOUT WIRES
+// cutlist [--routes] LAYOUT WIRES
 //
 // Prints the length to cut each wire of a harness, grouped by gauge.
 import cli
@@ -13,6 +13,7 @@ import ./wires { BadWireList, Wire }
 data Options {
   layout: cli.File,  // the formboard's nodes, segments and connectors
   wires: cli.File,   // the wire list, as CSV
+  routes: Bool,      // show each wire's route, typed or found
 }
 
 Options is cli.Cli { layout as "LAYOUT", wires as "WIRES" }
@@ -23,7 +24,7 @@ const no_list: u8 = 3
 
 // The list is made of just these wires, each with the outcome that its own survey calls for.
 spec fn is_list_for(list: CutList, planned: [Wire]) -> Bool {
-  any measure.measure_wires(_, _) returned entries {
+  any measure.measure_wires(_, _, _) returned entries {
     entries.size == planned.size
       and (every at, entry in entries { entry.wire == planned[at] and measure.is_measured(entry) })
       and identical(list, CutList.new(entries))
@@ -56,7 +57,7 @@ fn make_list(options: Options) -> CutList {
 
   board = measure.open_board(io.read(options.layout.path()))
   wire_list = wires.parse(io.read_text(options.wires.path()))
-  CutList.new(measure.measure_wires(board, wire_list))
+  CutList.new(measure.measure_wires(board, wire_list, options.routes))
 }
 
 fn explain(failure: GeometryFailed) -> Text {

@@ -396,6 +396,83 @@ test "a route that could go either way round a ring is refused until it's typed"
   })
 }
 
+test "--routes shows a typed route as it was typed, and a found one from `from` to `to`"
+    with scenarios {
+  board = "connector P2 J2 32\nconnector P4 J2 18\n{example_board}connector J1 J1 25\n"
+  rows = """
+    W1,20,,P2,,J1,,
+    W2,20,J2  B1 J1,J1,,P2,,
+    W3,20,J1 B1 J3 B1 J2,J1,,P2,,
+    W4,22,,P2,,P4,,100
+    W5,22,,J1,0,P2,,
+    W6,22,,J1,,P4,60,
+    """
+  with_board(board, rows, () => {
+    stdout = """
+      Gauge 20: 3 wires
+      Wire  Cut mm  From  To  Route
+      W1      1510  P2    J1  J2 B1 J1
+      W2      1510  J1    P2  J2 B1 J1
+      W3      2315  J1    P2  J1 B1 J3 B1 J2
+
+      Gauge 22: 3 wires
+      Wire  Cut mm  From  To  Route
+      W4       150  P2    P4  J2
+      W5      1485  J1    P2  J1 B1 J2
+      W6      1535  J1    P4  J1 B1 J2
+
+      """
+    expect run_command("--routes board wires") == CommandResult { stdout }
+  })
+}
+
+test "--routes shows the routes that touch a ring, and none for a refused wire" with scenarios {
+  board = """
+    node J1 0 0
+    node B1 600 0
+    node B2 900 0
+    node B3 900 400
+    node J2 1450 0
+    node J4 600 -250
+    segment J1 B1
+    segment B1 J1
+    segment B1 B2
+    segment B2 B3
+    segment B3 B1
+    segment B2 J2
+    segment B1 J4
+    connector J1 J1 25
+    connector P2 J2 32
+    connector P4 J4 18
+    connector S1 B2 0
+    """
+  rows = """
+    W1,20,,J1,,P2,,
+    W2,20,J1 B1 B3 B2 J2,J1,,P2,,
+    W3,20,,J1,,P4,,
+    W4,20,,S1,,P2,,
+    W5,20,,S1,,S1,,80
+    W6,20,,B3,,S1,,
+    """
+  with_board(board, rows, () => {
+    stdout = """
+      Gauge 20: 4 wires
+      Wire  Cut mm  From  To  Route
+      W2      2110  J1    P2  J1 B1 B3 B2 J2
+      W3       895  J1    P4  J1 B1 J4
+      W4       585  S1    P2  B2 J2
+      W5        80  S1    S1  B2
+
+      Refused: 2 wires
+      W1  more than one route joins J1 and P2
+      W6  more than one route joins B3 and S1
+
+      """
+    expect run_command("--routes board wires")
+      == CommandResult { exit_code: 1, stdout, stderr: "cutlist: refused 2 wires\n" }
+  })
+}
+
 // Unicode's white space, apart from the two characters that end a line.
 const spaces = "\t\u{b}\u{c} \u{85}\u{a0}\u{1680}\u{2000}\u{2001}\u{2002}\u{2003}\u{2004}\u{2005}"
   + "\u{2006}\u{2007}\u{2008}\u{2009}\u{200a}\u{2028}\u{2029}\u{202f}\u{205f}\u{3000}"
@@ -558,7 +635,7 @@ fn model_places(connector: Name) -> List<Node> {
   if connector.node is some(node) { [node] } else { [:a, :b, :c, :d, :e, :f, :g] }
 }
 
-type ModelOutcome = cut(Int) | refused(Text)
+type ModelOutcome = cut(Int, List<Node>) | refused(Text)
 
 // Every way on from `so_far` to `end` that passes no node twice.
 fn model_routes(so_far: [Node], end: Node) -> List<List<Node>> {
@@ -612,29 +689,31 @@ fn model_typed(wire: Planned, route: [Node]) -> ModelOutcome {
 
   for extra in wire.loops { length += Int(extra) }
   while length % 5 != 0 { length += 1 }
-  :cut(length)
+  :cut(length, copy route)
 }
 
 fn wire_count(count: Int) -> Text {
-  if count == 1 { "1 wire" } else { "{count} wires" }
+  if count == 1 { "1 wire" } else { "{count.with_commas()} wires" }
 }
 
 // What a run prints, with single spaces between its columns.
-fn model_run(planned: [Planned]) -> CommandResult {
+fn model_run(planned: [Planned], shows_routes: Bool) -> CommandResult {
   var gauges = Map<Gauge, List<Text>>(), refused = List<Text>()
   for number, wire in planned {
     (from, to) = connectors_of(wire)
     match model_outcome(wire) {
-      :cut(length) => {
-        row = "W{number} {length} {from.label()} {to.label()}\n"
+      :cut(length, route) => {
+        nodes = if shows_routes { " {route.map(label).join(" ")}" } else { "" }
+        row = "W{number} {length} {from.label()} {to.label()}{nodes}\n"
         gauges.get_or_insert(wire.gauge, []).push(row)
       }
       :refused(reason) => refused.push("W{number} {reason}\n")
     }
   }
 
+  titles = if shows_routes { "Wire Cut mm From To Route" } else { "Wire Cut mm From To" }
   var sections = gauges.map((gauge, rows) => {
-    "Gauge {gauge.label}: {wire_count(rows.size)}\nWire Cut mm From To\n{rows.join("")}"
+    "Gauge {gauge.label}: {wire_count(rows.size)}\n{titles}\n{rows.join("")}"
   })
 
   if refused.is_empty() { return CommandResult { stdout: sections.join("\n") } }
@@ -663,8 +742,11 @@ fn expect_model_list(planned: [Planned]) {
   for number, wire in planned { rows.add(row_for(number, wire)) }
 
   with_wires(rows, () => {
-    run = run_command("board wires")
-    expect CommandResult { ..run, stdout: single_spaced(run.stdout) } == model_run(planned)
+    for (command, shows_routes) in [("board wires", false), ("board wires --routes", true)] {
+      run = run_command(command)
+      expect CommandResult { ..run, stdout: single_spaced(run.stdout) }
+        == model_run(planned, shows_routes)
+    }
   })
 }
 
@@ -673,15 +755,18 @@ test "the whole list is what the spec's rule says" (planned: List<Planned>) with
 }
 
 test "every pair of connectors is tried on every pair of route ends" with scenarios {
-  connectors = (Connector.named(each(Name.all)), Connector.named(each(Name.all)))
+  from = each(Name.all)
   var planned = List<Planned>()
-  for start in Node.all {
-    jumper = Planned { gauge: :bare, start, steps: [], connectors, allowances: (1, 2), loops: [] }
-    planned.push(jumper)
-    for end in Node.all {
-      planned.push(Planned { ..jumper, steps: [:jump(end)] })
-      planned.push(Planned { ..jumper, steps: [:jump(:b), :jump(end)] })
-      planned.push(Planned { ..jumper, steps: [:jump(end)], allowances: (none, none) })
+  for to in Name.all {
+    connectors = (Connector.named(from), Connector.named(to))
+    for start in Node.all {
+      jumper = Planned { gauge: :bare, start, steps: [], connectors, allowances: (1, 2), loops: [] }
+      planned.push(jumper)
+      for end in Node.all {
+        planned.push(Planned { ..jumper, steps: [:jump(end)] })
+        planned.push(Planned { ..jumper, steps: [:jump(:b), :jump(end)] })
+        planned.push(Planned { ..jumper, steps: [:jump(end)], allowances: (none, none) })
+      }
     }
   }
 

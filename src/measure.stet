@@ -51,7 +51,7 @@ pub spec fn is_right_length(wire: Wire, length: Int) -> Bool {
   }
 }
 
-pub fn measure_wires(board: Board, wires: [Wire]) -> List<Entry> {
+pub fn measure_wires(board: Board, wires: [Wire], shows_routes: Bool = false) -> List<Entry> {
   // Each wire has one entry, in the planner's order.
   claim if succeeds {
     result.size == wires.size and every at, entry in result { entry.wire == wires[at] }
@@ -82,7 +82,8 @@ pub fn measure_wires(board: Board, wires: [Wire]) -> List<Entry> {
       outcomes.decide(wire, answer)
     }
 
-    entries.push(Entry { wire, outcome })
+    route = if shows_routes { outcomes.route_text(wire, answer, routes) } else { none }
+    entries.push(Entry { wire, outcome, route })
   }
 
   entries

@@ -12,7 +12,8 @@ fn wire(name: Str, route: Str) -> Wire {
   Wire { name, gauge: "20", route: route.words().map(node => copy node), from: end, to: end }
 }
 
-fn measured() -> List<outcomes.Outcome> {
+// Returns each wire's outcome and route.
+fn measured() -> List<(outcomes.Outcome, Text?)> {
   found = Wire {
     ..wire("W4", ""),
     from: End { connector: "P1", allowance: none },
@@ -20,14 +21,15 @@ fn measured() -> List<outcomes.Outcome> {
   }
 
   harness = [wire("W1", "A B"), wire("W2", "A C"), wire("W3", "C B A"), found]
-  measure_wires(open_board(layout), harness).map(entry => entry.outcome)
+  measure_wires(open_board(layout), harness, shows_routes: true)
+    .map(entry => (entry.outcome, entry.route))
 }
 
-const uninterrupted: List<outcomes.Outcome> = [
-  :cut(125),
-  :refused(:no_segment("A", "C")),
-  :cut(325),
-  :cut(345),
+const uninterrupted: List<(outcomes.Outcome, Text?)> = [
+  (:cut(125), "A B"),
+  (:refused(:no_segment("A", "C")), "A C"),
+  (:cut(325), "C B A"),
+  (:cut(345), "C B A"),
 ]
 
 // Says whether each call crashes. Once the list runs out, none does.
@@ -60,7 +62,7 @@ Crashing is Geometry {
 
 // Measures with this many crashes at each question in turn, starting with the load and the
 // segments.
-fn measured_despite(counts: [Int]) -> List<outcomes.Outcome> {
+fn measured_despite(counts: [Int]) -> List<(outcomes.Outcome, Text?)> {
   sim.allow_panics(counts.sum())
   var crashes = Deque<Bool>()
   for count in counts {
@@ -73,7 +75,7 @@ fn measured_despite(counts: [Int]) -> List<outcomes.Outcome> {
 
 type FewCrashes = Int where 0 <= it <= 9
 
-test "crashes don't change any wire's outcome" (counts: [FewCrashes; 6]) {
+test "crashes don't change any wire's outcome or route" (counts: [FewCrashes; 6]) {
   expect measured_despite(counts.map(count => count)) == uninterrupted
 }
 

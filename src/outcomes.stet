@@ -156,6 +156,17 @@ pub fn decide_found(wire: Wire, survey: Survey, routes: Network) -> Outcome {
   }
 }
 
+// The wire's nodes, as they were typed or else found, with a space between them. It's none if the
+// route is empty and can't be found.
+pub fn route_text(wire: Wire, survey: Survey, routes: Network) -> Text? {
+  if not wire.route.is_empty() { return wire.route.join(" ") }
+
+  from = try survey.from.node(wire.from.connector)
+  to = try survey.to.node(wire.to.connector)
+  :only(found) = routes.search(from, to) else return none
+  found.nodes.join(" ")
+}
+
 // Decides about a wire whose route is good, and has segments of these lengths.
 fn add_up(wire: Wire, survey: Survey, take lengths: List<Millimetres>) -> Outcome {
   require survey.from.is_possible(), survey.to.is_possible()
