@@ -13,6 +13,7 @@ node C 300 601
 node D 0 100
 segment A B
 segment B C
+connector P1 C 32
 """
 
 WIRE_LIST = """\
@@ -21,6 +22,24 @@ W1,20,A B,J1,0,S1,0,
 W2,20,A C,J1,0,J2,0,
 W3,18,A B C,J1,25,J2,30,100+50
 W4,20,A B,A,0,D,0,
+"""
+
+# With these wires, the module is asked for all its segments before it's asked about any wire.
+EMPTY_ROUTES = """\
+wire,gauge,route,from,from_allowance,to,to_allowance,loops
+W1,20,,P1,,A,0,
+W2,20,,A,0,D,0,
+W3,20,,B,5,P1,,
+"""
+
+FOUND_LIST = """\
+Gauge 20: 2 wires
+Wire  Cut mm  From  To  Route
+W1       735  P1    A   C B A
+W3       240  B     P1  B C
+
+Refused: 1 wire
+W2  no route joins A and D
 """
 
 CUT_LIST = """\
@@ -53,9 +72,11 @@ class AlteredBuild:
 
         Path("board").write_text(LAYOUT)
         Path("wires").write_text(WIRE_LIST)
+        Path("empty_routes").write_text(EMPTY_ROUTES)
 
-    def run(self, addition):
+    def run(self, addition, finds_routes=False):
         """Runs with this code at the end of the file. Returns the exit code, the list and the log."""
+        arguments = ["--routes", "board", "empty_routes"] if finds_routes else ["board", "wires"]
         self.file.write_text(f"{self._original}\n{addition}\n")
-        run = subprocess.run([self._program, "board", "wires"], capture_output=True, text=True, timeout=120)
+        run = subprocess.run([self._program, *arguments], capture_output=True, text=True, timeout=120)
         return run.returncode, run.stdout, run.stderr

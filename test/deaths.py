@@ -6,7 +6,7 @@ Each process reads its fate from a named pipe as it starts, so no case depends o
 
 import os
 
-from altered_build import CUT_LIST, AlteredBuild
+from altered_build import CUT_LIST, FOUND_LIST, AlteredBuild
 
 STARTING, HANDED_LAYOUT, LOADING, MEASURING, FINDING_CONNECTOR, CLOSING, SURVIVES = "shlmfc."
 KILLED = "os.kill(os.getpid(), signal.SIGKILL)"
@@ -17,7 +17,7 @@ os.mkfifo(fates_path)
 fates_pipe = os.open(fates_path, os.O_RDWR)
 
 
-def run(fates, death=KILLED):
+def run(fates, death=KILLED, finds_routes=False):
     """Runs with one Python process for each of these fates, in turn."""
     os.write(fates_pipe, fates.encode())
     outcome = build.run(f"""
@@ -34,7 +34,7 @@ elif fate == "{HANDED_LAYOUT}":
 elif fate == "{LOADING}":
     formgeom.Formboard.add_segment = die
 elif fate == "{MEASURING}":
-    # Only W3 follows B-C.
+    # Only W3 follows B-C, but it's measured too as the segments are listed.
     real_length = formgeom.Formboard.segment_length
     formgeom.Formboard.segment_length = lambda board, *ends: die() if ends == ("B", "C") else real_length(board, *ends)
 elif fate == "{FINDING_CONNECTOR}":
@@ -42,15 +42,15 @@ elif fate == "{FINDING_CONNECTOR}":
     formgeom.Formboard.has_node = lambda board, name: die() if name == "D" else real_has_node(board, name)
 elif fate == "{CLOSING}":
     Board.close = die
-""")
+""", finds_routes)
     os.write(fates_pipe, b"$")
     assert os.read(fates_pipe, 100) == b"$", f"too few processes started for {fates}: {outcome}"
     return outcome
 
 
-def expect_same_list(fates, death=KILLED):
-    code, printed, log = run(fates, death)
-    assert (code, printed) == (1, CUT_LIST), (fates, death, code, printed, log)
+def expect_same_list(fates, death=KILLED, finds_routes=False):
+    code, printed, log = run(fates, death, finds_routes)
+    assert (code, printed) == (1, FOUND_LIST if finds_routes else CUT_LIST), (fates, death, code, printed, log)
     assert log.count("Any later call starts a new one") == len(fates.rstrip(SURVIVES)), (fates, death, log)
 
 
@@ -73,6 +73,12 @@ for first in [LOADING, MEASURING]:
 expect_same_list(FINDING_CONNECTOR + SURVIVES)
 expect_same_list(FINDING_CONNECTOR + LOADING + SURVIVES)
 expect_same_list(CLOSING)
+
+# Routes are still found, whether it dies before the segments are listed, partway through or after.
+for first in [LOADING, MEASURING, FINDING_CONNECTOR]:
+    expect_same_list(first + SURVIVES, finds_routes=True)
+    for second in [STARTING, HANDED_LAYOUT, LOADING, FINDING_CONNECTOR]:
+        expect_same_list(first + second + SURVIVES, finds_routes=True)
 
 # It doesn't matter how it dies, even if it claims to have succeeded.
 for death in ["os._exit(0)", "os._exit(1)", "os.abort()"]:
@@ -130,9 +136,12 @@ for name, method in list(vars(formgeom.Formboard).items()):
         setattr(formgeom.Formboard, name, failing(method))
 """
 
-# A run adds 4 nodes and 2 segments, and then asks about 9 nodes, 5 segments and, twice each, 8 connectors.
-for at in range(36):
-    for exception in ["RuntimeError", "SystemExit"]:
-        code, printed, log = build.run(FAIL_ONCE.format(at=at, exception=exception))
-        assert (code, printed) == (1, CUT_LIST), (at, exception, code, printed, log)
-        assert f"{exception}: on cue" in log and "damaged board" not in log, (at, exception, log)
+# A run adds 4 nodes, 2 segments and a connector. With typed routes, it then asks about 9 nodes, 5
+# segments and, twice each, 8 connectors. With empty ones, it lists the segments, measures 2, and asks
+# twice about each of 6 connectors.
+for finds_routes, call_count, expected in [(False, 37, CUT_LIST), (True, 22, FOUND_LIST)]:
+    for at in range(call_count):
+        for exception in ["RuntimeError", "SystemExit"]:
+            code, printed, log = build.run(FAIL_ONCE.format(at=at, exception=exception), finds_routes)
+            assert (code, printed) == (1, expected), (at, exception, code, printed, log)
+            assert f"{exception}: on cue" in log and "damaged board" not in log, (at, exception, log)

@@ -1,7 +1,7 @@
 #!/usr/bin/env python3
 """Alters the real geometry module to give wrong answers, and checks that none reaches the list."""
 
-from altered_build import CUT_LIST, AlteredBuild
+from altered_build import CUT_LIST, FOUND_LIST, AlteredBuild
 
 IMPOSSIBLE = "cutlist: the geometry module gave an impossible answer while measuring wire {}\n"
 KEEPS_FAILING = "cutlist: the geometry module failed 10 times in a row while measuring wire {}\n"
@@ -9,13 +9,13 @@ KEEPS_FAILING = "cutlist: the geometry module failed 10 times in a row while mea
 build = AlteredBuild("formgeom.py")
 
 
-def with_last_segment(length):
+def with_last_segment(length, finds_routes=False):
     """Only W3 follows B-C, after a good segment, so part of a list is ready by then."""
     return build.run(f"""
 import decimal
 real_length = Formboard.segment_length
 Formboard.segment_length = lambda board, *ends: {length} if ends == ("B", "C") else real_length(board, *ends)
-""")
+""", finds_routes)
 
 
 def expect_list(run, expected):
@@ -38,6 +38,13 @@ for length in ["0", "-1", "-201"]:
 not_whole = ["True", "False", "2.5", "201.0", "math.nan", "decimal.Decimal('200.5')", "'201'", "[201]"]
 for length in [*not_whole, "2**63", "2**64 + 201"]:
     expect_no_list(with_last_segment(length), KEEPS_FAILING.format("W3"), length)
+
+# The segments that routes are found from are checked in the same way, before any wire is measured.
+expect_list(with_last_segment("201", finds_routes=True), FOUND_LIST)
+for message, lengths in [(IMPOSSIBLE, ["0", "-201"]), (KEEPS_FAILING, [*not_whole, "2**64 + 201", "None"])]:
+    for length in lengths:
+        run = with_last_segment(length, finds_routes=True)
+        expect_no_list(run, message.replace("measuring wire {}", "loading the layout"), length)
 
 # Any of these, taken as true or false, would decide whether a wire is refused.
 for found in ["1", "'no'", "None"]:
