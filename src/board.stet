@@ -6,6 +6,10 @@ pub data BadLayout { line: Int, reason: Text }
 
 pub data Segment { start: Text, end: Text, length: Int }
 
+pub fn Segment.joins(self, a: Str, b: Str) -> Bool {
+  (@start == a and @end == b) or (@start == b and @end == a)
+}
+
 // A `connector` line of the layout.
 pub data ConnectorLine { node: Text, allowance: Int }
 

@@ -3,6 +3,8 @@
 // The nodes are numbered once, in a tree for each island of the board. Rings then merge them into
 // clusters, and a segment between two clusters is a link. A route is the only one just when it
 // follows links alone, so finding it takes one step for each of its segments.
+part network_proofs
+
 import graph
 import ./board { Segment }
 import ./lengths { Millimetres }
@@ -19,15 +21,47 @@ pub type Network {
   nodes: List<Node>,
   numbers: Map<Text, Size>,
 }
+  claim is_sound(@segments, @nodes, @numbers)
 
 // A route's nodes, and the millimetres from each to the next.
 pub data Found { nodes: List<Text>, lengths: List<Millimetres> }
 
 pub type Search = only(Found) | no_route | several_routes
 
+// It runs along segments from `from` to `to`, and passes no node twice.
+pub spec fn is_route(segments: [Segment], nodes: [Text], from: Str, to: Str) -> Bool {
+  nodes.size > 0
+    and nodes[0] == from
+    and nodes[nodes.size - 1] == to
+    and (every at in 0..nodes.size - 1 {
+      any segment in segments { segment.joins(nodes[at], nodes[at + 1]) }
+    })
+    and every at in 0..nodes.size {
+      every earlier in 0..at { nodes[earlier] != nodes[at] }
+    }
+}
+
+// It's a route, there's no other, and each of its lengths is that of the segment that it follows.
+pub spec fn is_only_route(segments: [Segment], found: Found, from: Str, to: Str) -> Bool {
+  is_route(segments, found.nodes, from, to)
+    and (every other: List<Text> {
+      if is_route(segments, other, from, to) { other == found.nodes }
+    })
+    and found.lengths.size == found.nodes.size - 1
+    and every at, length in found.lengths {
+      any segment in segments {
+        segment.joins(found.nodes[at], found.nodes[at + 1]) and segment.length == length
+      }
+    }
+}
+
 pub fn Network.new(segments: [Segment]) -> Network {
+  require segments.all(segment => segment.length > 0)
+  claim result.segments == segments
+
   var (nodes, numbers) = grow_trees(segments)
   merge_rings(edit nodes, numbers, segments)
+  if not is_sound(segments, nodes, numbers) { panic("the links don't match the segments") }
   Network { segments: copy segments, nodes, numbers }
 }
 
@@ -88,27 +122,113 @@ fn are_linked(nodes: [Node], a: Size, b: Size) -> Bool {
   nodes[max(a, b)].link is some(link) and link.parent == min(a, b)
 }
 
+// All that the proofs need to know of the trees and clusters, however they were made.
+fn is_sound(segments: [Segment], nodes: [Node], numbers: Map<Text, Size>) -> Bool {
+  for name, number in numbers {
+    if number >= nodes.size or nodes[number].name != name { return false }
+  }
+
+  for number, node in nodes {
+    if numbers.get(node.name) != number or node.cluster > number { return false }
+    if node.link is some(link) {
+      if node.cluster != number or link.parent >= number or link.segment >= segments.size {
+        return false
+      }
+
+      if not segments[link.segment].joins(node.name, nodes[link.parent].name) { return false }
+    }
+  }
+
+  // No segment leaves an island, and only a link leaves a cluster.
+  for segment in segments {
+    start = numbers.get(segment.start) else return false
+    end = numbers.get(segment.end) else return false
+    if segment.length <= 0 or nodes[start].island != nodes[end].island { return false }
+    if nodes[start].cluster != nodes[end].cluster and not are_linked(nodes, start, end) {
+      return false
+    }
+  }
+
+  true
+}
+
 pub fn Network.search(self, from: Str, to: Str) -> Search {
+  claim if result is :only(found) { is_only_route(@segments, found, from, to) }
+  claim if result is :no_route {
+    every nodes: List<Text> { not is_route(@segments, nodes, from, to) }
+  }
+
+  prove every nodes: List<Text> {
+    if is_route(@segments, nodes, from, to) { from == to or share_an_island(self, from, to) }
+  } by {
+    stays_on_its_island(self, nodes, from, to, nodes.size - 1)
+  }
+
   if from == to { return :only(Found { nodes: [from], lengths: [] }) }
 
   // A node that no segment touches has no number.
-  var start = @numbers.get(from) else return :no_route
-  var end = @numbers.get(to) else return :no_route
+  start = @numbers.get(from) else return :no_route
+  end = @numbers.get(to) else return :no_route
   if @nodes[start].island != @nodes[end].island { return :no_route }
 
-  // Both ends climb their tree until they meet.
-  var ahead = Found { nodes: [], lengths: [] }, behind = Found { nodes: [], lengths: [] }
-  while start != end {
-    node = @nodes[max(start, end)]
-    link = node.link else return :several_routes
-    edit half = if start > end { ahead } else { behind }
-    half.nodes.push(node.name)
-    half.lengths.push(@segments[link.segment].length)
-    if start > end { start = link.parent } else { end = link.parent }
+  path = @path_of_links(start, end) else return :several_routes
+  found = Found {
+    nodes: path.map(number => @nodes[number].name),
+    lengths: List.filled_by(path.size - 1, at => @link_length(path[at], path[at + 1])),
   }
 
-  ahead.nodes.push(@nodes[start].name)
-  behind.nodes.reverse()
-  behind.lengths.reverse()
-  :only(Found { nodes: ahead.nodes + behind.nodes, lengths: ahead.lengths + behind.lengths })
+  prove every at, length in found.lengths {
+    any segment in @segments {
+      segment.joins(found.nodes[at], found.nodes[at + 1]) and segment.length == length
+    }
+  }
+
+  prove is_route(@segments, found.nodes, from, to)
+  prove every at in 0..path.size { number_of(self, found.nodes[at]) == path[at] }
+  prove every other: List<Text> {
+    if is_route(@segments, other, from, to) { other == found.nodes }
+  } by {
+    links_leave_no_choice(self, found.nodes, other, from, to)
+  }
+
+  :only(found)
+}
+
+// Both ends climb their tree until they meet. It's none if either of them runs out of links.
+fn Network.path_of_links(self, from: Size, to: Size) -> List<Size>? {
+  require from < @nodes.size, to < @nodes.size
+  claim if result is some(path) { is_path_of_links(@nodes, path, from, to) }
+
+  var start = from, end = to, ahead = List<Size>(), behind = List<Size>()
+  while start != end {
+    invariant is_climb(@nodes, ahead + [start], from) and is_climb(@nodes, behind + [end], to)
+    invariant every a in ahead { a > start and a > end }
+    invariant every b in behind { b > start and b > end }
+    invariant every a in ahead {
+      every b in behind { a != b }
+    }
+
+    link = @nodes[max(start, end)].link else return none
+    if start > end {
+      ahead.push(start)
+      start = link.parent
+    } else {
+      behind.push(end)
+      end = link.parent
+    }
+  }
+
+  ahead + [start] + behind.reversed()
+}
+
+fn Network.link_length(self, a: Size, b: Size) -> Millimetres {
+  require a < @nodes.size, b < @nodes.size
+  claim if are_linked(@nodes, a, b) {
+    any segment in @segments {
+      segment.joins(@nodes[a].name, @nodes[b].name) and segment.length == result
+    }
+  }
+
+  link = @nodes[max(a, b)].link else panic("the two nodes are linked")
+  @segments[link.segment].length
 }

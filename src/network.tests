@@ -98,3 +98,13 @@ test "so does a larger board" (pairs: [(NodeNumber, NodeNumber); 14]) {
 
   expect_model_searches(segments, 12)
 }
+
+test "the check on the links rejects one that's on a ring, or isn't a segment" {
+  line = Network(segments_of("AB BC"))
+  expect is_sound(line.segments, line.nodes, line.numbers)
+  expect not is_sound(
+    segments_of(each("AB BC CA", "AB AC", "AB", "AB BC CD")),
+    line.nodes,
+    line.numbers,
+  )
+}
