@@ -32,7 +32,14 @@ pub spec fn is_measured(entry: Entry) -> Bool {
       and from == entry.wire.from.connector
       and to == entry.wire.to.connector
       and answer.is_possible_for(route)
-      and entry.outcome == outcomes.decide(entry.wire, answer)
+      and if route.is_empty() {
+        any Geometry.segments(_) returned :ok(listed) {
+          listed.all(segment => segment.length > 0)
+            and entry.outcome == outcomes.decide_found(entry.wire, answer, Network(listed))
+        }
+      } else {
+        entry.outcome == outcomes.decide(entry.wire, answer)
+      }
   }
 }
 
@@ -43,11 +50,17 @@ pub spec fn is_right_length(wire: Wire, length: Int) -> Bool {
     route == wire.route
       and from == wire.from.connector
       and to == wire.to.connector
-      and outcomes.is_on_board(answer)
-      and outcomes.ends_at_connectors(wire, answer)
-      and outcomes.has_allowances(wire, answer)
-      and length % 5 == 0
-      and length - 5 < outcomes.raw_length(wire, answer) <= length
+      and if route.is_empty() {
+        any Geometry.segments(_) returned :ok(listed) {
+          outcomes.is_found_length(wire, answer, listed, length)
+        }
+      } else {
+        outcomes.is_on_board(answer)
+          and outcomes.ends_at_connectors(wire, answer)
+          and outcomes.has_allowances(wire, answer)
+          and length % 5 == 0
+          and length - 5 < outcomes.raw_length(wire, answer) <= length
+      }
   }
 }
 

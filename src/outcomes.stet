@@ -1,7 +1,7 @@
 // Decides what becomes of one wire, from what the board says about its route and connectors.
-import ./board { Connector, Survey }
+import ./board { Connector, Segment, Survey }
 import ./lengths { Millimetres, cut_length, longest_cut }
-import ./network { Network }
+import ./network { Found, Network, is_only_route, is_route }
 import ./wires { End, Wire }
 
 pub type Outcome = cut(Millimetres) | refused(Refusal)
@@ -126,6 +126,9 @@ pub fn decide(wire: Wire, survey: Survey) -> Outcome {
     is_on_board(survey) and raw_length(wire, survey) > longest_cut
   }
 
+  // A typed route is never refused for the faults of an empty one.
+  claim result is not :refused(:unknown_connector(_) | :no_route | :several_routes)
+
   if survey.on_board.find(false) is some(at) { return :refused(:unknown_node(wire.route[at])) }
 
   var lengths = List<Millimetres>()
@@ -142,9 +145,42 @@ pub fn decide(wire: Wire, survey: Survey) -> Outcome {
   add_up(wire, survey, lengths)
 }
 
+// Exactly one route joins the wire's connectors, both allowances were given, and the length is the
+// least multiple of 5 mm that covers it all.
+pub spec fn is_found_length(wire: Wire, survey: Survey, segments: [Segment], length: Int) -> Bool {
+  survey.from.node(wire.from.connector) is some(from)
+    and survey.to.node(wire.to.connector) is some(to)
+    and has_allowances(wire, survey)
+    and length % 5 == 0
+    and any found: Found {
+      is_only_route(segments, found, from, to)
+        and length - 5 < found.lengths.sum() + extras(wire, survey) <= length
+    }
+}
+
 // Decides about a wire whose route is empty.
 pub fn decide_found(wire: Wire, survey: Survey, routes: Network) -> Outcome {
   require survey.from.is_possible(), survey.to.is_possible()
+  claim if result is :cut(length) { is_found_length(wire, survey, routes.segments, length) }
+
+  // A label is the first fault, and `from` is named before `to`.
+  claim match (survey.from.node(wire.from.connector), survey.to.node(wire.to.connector)) {
+    (none, _) => result == :refused(:unknown_connector(wire.from.connector))
+    (some(_), none) => result == :refused(:unknown_connector(wire.to.connector))
+    (some(from), some(to)) => match routes.search(from, to) {
+      :no_route => result == :refused(:no_route)
+      :several_routes => result == :refused(:several_routes)
+      // Any other fault is the one that typing the route would give. See `found_is_as_typed`.
+      :only(_) => result is :cut(_) | :refused(:no_allowance(_) | :too_long)
+    }
+  }
+
+  // The planner is never told that there's no route when there is one.
+  claim if result is :refused(:no_route) {
+    survey.from.node(wire.from.connector) is some(from)
+      and survey.to.node(wire.to.connector) is some(to)
+      and every nodes: List<Text> { not is_route(routes.segments, nodes, from, to) }
+  }
 
   from = survey.from.node(wire.from.connector)
     else return :refused(:unknown_connector(wire.from.connector))
@@ -154,6 +190,30 @@ pub fn decide_found(wire: Wire, survey: Survey, routes: Network) -> Outcome {
     :no_route => :refused(:no_route)
     :several_routes => :refused(:several_routes)
   }
+}
+
+// Typing the route that was found changes nothing, so long as the module then says the same of its
+// nodes, segments and connectors.
+pub proof fn found_is_as_typed(
+  wire: Wire,
+  survey: Survey,
+  routes: Network,
+  found: Found,
+  typed: Survey,
+) {
+  require survey.from.node(wire.from.connector) is some(from)
+    and survey.to.node(wire.to.connector) is some(to)
+    and routes.search(from, to) == :only(found)
+  require typed.is_possible_for(found.nodes), typed.from == survey.from, typed.to == survey.to
+  require not typed.on_board.has(false), typed.segments == found.lengths.map(length => some(length))
+  claim decide_found(wire, survey, routes) == decide(Wire { ..wire, route: found.nodes }, typed)
+
+  as_typed = Wire { ..wire, route: found.nodes }
+  prove is_on_board(typed)
+  prove ends_at_connectors(as_typed, typed)
+  prove typed.segments.sum(segment => segment else 0) == found.lengths.sum()
+  prove raw_length(as_typed, typed) == found.lengths.sum() + extras(wire, survey)
+  prove decide_found(wire, survey, routes) == add_up(wire, survey, found.lengths)
 }
 
 // The wire's nodes, as they were typed or else found, with a space between them. It's none if the
@@ -170,6 +230,16 @@ pub fn route_text(wire: Wire, survey: Survey, routes: Network) -> Text? {
 // Decides about a wire whose route is good, and has segments of these lengths.
 fn add_up(wire: Wire, survey: Survey, take lengths: List<Millimetres>) -> Outcome {
   require survey.from.is_possible(), survey.to.is_possible()
+  spec raw = (old lengths).sum() + extras(wire, survey)
+  claim if not has_allowance(wire.from, survey.from) {
+    result == :refused(:no_allowance(wire.from.connector))
+  } else if not has_allowance(wire.to, survey.to) {
+    result == :refused(:no_allowance(wire.to.connector))
+  } else if raw > longest_cut {
+    result == :refused(:too_long)
+  } else {
+    result is :cut(length) and length % 5 == 0 and length - 5 < raw <= length
+  }
 
   from = allowance(wire.from, survey.from) else return :refused(:no_allowance(wire.from.connector))
   to = allowance(wire.to, survey.to) else return :refused(:no_allowance(wire.to.connector))
