@@ -177,20 +177,7 @@ pub fn Network.search(self, from: Str, to: Str) -> Search {
     lengths: List.filled_by(path.size - 1, at => @link_length(path[at], path[at + 1])),
   }
 
-  prove every at, length in found.lengths {
-    any segment in @segments {
-      segment.joins(found.nodes[at], found.nodes[at + 1]) and segment.length == length
-    }
-  }
-
-  prove is_route(@segments, found.nodes, from, to)
-  prove every at in 0..path.size { number_of(self, found.nodes[at]) == path[at] }
-  prove every other: List<Text> {
-    if is_route(@segments, other, from, to) { other == found.nodes }
-  } by {
-    links_leave_no_choice(self, found.nodes, other, from, to)
-  }
-
+  proof is_the_only_route(self, path, found, from, to)
   :only(found)
 }
 

@@ -134,7 +134,30 @@ proof fn links_leave_no_choice(network: Network, route: [Text], other: [Text], f
   prove every at in 0..route.size { at < other.size and other[at] == route[at] } by {
     agree_up_to(network, route, other, from, to, at)
   }
+}
 
-  prove other[route.size - 1] == to
-  prove other.size == route.size
+// `found` has the names and lengths along a path of links.
+proof fn is_the_only_route(network: Network, path: [Size], found: Found, from: Str, to: Str) {
+  require is_path_of_links(network.nodes, path, number_of(network, from), number_of(network, to))
+  require found.nodes == path.map(number => network.nodes[number].name)
+  require found.lengths.size == path.size - 1
+  require every at, length in found.lengths {
+    length == network.link_length(path[at], path[at + 1])
+  }
+
+  claim is_only_route(network.segments, found, from, to)
+
+  prove every at, length in found.lengths {
+    any segment in network.segments {
+      segment.joins(found.nodes[at], found.nodes[at + 1]) and segment.length == length
+    }
+  }
+
+  prove is_route(network.segments, found.nodes, from, to)
+  prove every at in 0..path.size { number_of(network, found.nodes[at]) == path[at] }
+  prove every other: List<Text> {
+    if is_route(network.segments, other, from, to) { other == found.nodes }
+  } by {
+    links_leave_no_choice(network, found.nodes, other, from, to)
+  }
 }

@@ -208,12 +208,7 @@ pub proof fn found_is_as_typed(
   require not typed.on_board.has(false), typed.segments == found.lengths.map(length => some(length))
   claim decide_found(wire, survey, routes) == decide(Wire { ..wire, route: found.nodes }, typed)
 
-  as_typed = Wire { ..wire, route: found.nodes }
   prove is_on_board(typed)
-  prove ends_at_connectors(as_typed, typed)
-  prove typed.segments.sum(segment => segment else 0) == found.lengths.sum()
-  prove raw_length(as_typed, typed) == found.lengths.sum() + extras(wire, survey)
-  prove decide_found(wire, survey, routes) == add_up(wire, survey, found.lengths)
 }
 
 // The wire's nodes, as they were typed or else found, with a space between them. It's none if the
