@@ -34,6 +34,7 @@ None.
   else the first segment or connector that doesn't fit the board.
 - A mistake in the wire list's format rejects the whole file, and the first one is reported.
 - A route or an allowance that holds only spaces is empty.
+- With `--routes`, a refused wire shows no route.
 - Blank rows are skipped, even above the headings. Any other row needs a cell for each heading.
 - A wire list needn't end with a line break, so one that's cut off in its last cell or between rows
   is read as it stands.

@@ -22,6 +22,9 @@ tmp/main.foreign beside the program.
     W5  node B2 isn't on the board
     cutlist: refused 2 wires
 
+With `--routes`, each gauge's table gains a last column, `Route`. It has a typed route's nodes in
+their typed order, and a found one's from `from` to `to`.
+
 | Exit code | Meaning |
 |-|-|
 | 0 | Every wire has a length. |
@@ -37,7 +40,9 @@ it's first handed the layout gives 101. Nothing has been measured by then, so ru
 Both are UTF-8, and every number is in whole millimetres.
 
 **The layout** has a line `node NAME X Y` for each peg or branch point, and `segment NAME NAME` for
-each straight run between two of them. A line that starts with `#` is a comment.
+each straight run between two of them. `connector NAME NODE ALLOWANCE` puts a connector at a node,
+and gives its backshell allowance. The lines may come in any order, and one that starts with `#` is
+a comment.
 
 **The wire list** is a CSV file with these columns, once each and in any order. Others are ignored.
 
@@ -45,35 +50,63 @@ each straight run between two of them. A line that starts with `#` is a comment.
 |-|-|
 | `wire` | The wire's name, which no other wire may have |
 | `gauge` | Any label, such as `20` or `0.5 mm2` |
-| `route` | The nodes that it passes, with spaces between them |
+| `route` | The nodes that it passes, with spaces between them. If it's empty, the route is found on the board |
 | `from`, `to` | The connector at each end |
-| `from_allowance`, `to_allowance` | Each connector's backshell allowance, which may be 0 |
-| `loops` | Its service loops, such as `100` or `100+50`. Only this cell may be empty |
+| `from_allowance`, `to_allowance` | Each connector's backshell allowance, which may be 0. If it's empty, the connector's line gives it |
+| `loops` | Its service loops, such as `100` or `100+50`. It's empty if there are none |
 
-## Where a route must end
-A connector with exactly the name of a node sits at that node, and the wire's route must end there.
-Passing through it isn't enough. A route may be written from either end, and From and To print as
-listed. A wire that misses a connector is refused, and the rest are still cut:
+## Connectors and their allowances
+A connector sits at the node that its line gives, and several may share a node. One with exactly the
+name of a node sits at that node, and needs a line only to give its allowance. Any other is only a
+label. So with these lines in the layout, a wire can be listed as just `W1,20,,J1,,P2,,`.
+
+    connector J1 J1 25
+    connector P2 J2 32
+
+A filled allowance wins over the connector's line, even if it's 0. A wire with neither is refused:
+
+    W5  connector J3 has no allowance
+
+## Empty routes
+An empty route runs along segments from the node of `from` to the node of `to`, and passes no node
+twice. If both sit at one node, it's that node alone. The wire is refused unless there's exactly one
+such route, so one that could go either way round a ring has to be typed.
+
+    W2  connector j2 isn't on the board
+    W3  no route joins J1 and P9
+    W4  more than one route joins J1 and P2
+
+## Where a typed route must end
+A typed route must end at its connectors' nodes. Passing through one isn't enough. A route may be
+written from either end, and From and To print as listed. It's never replaced by a found one. A wire
+that misses a connector is refused, and the rest are still cut:
 
     W2  the route runs from J1 to B1, not from J1 to J2
 
-**Only a connector that's named after a node is checked.** Any other, such as a splice `S1` or a
-mistyped `j2`, is only a label. Any node suits it, so a route that stops short of it is still cut
-short. A peg shouldn't share its name with a connector that sits elsewhere, since that connector
-would be taken to sit at the peg.
+**Only a connector that has a line, or is named after a node, is checked.** Any node suits a label,
+such as a mistyped `j2`, so a typed route that stops short of it is still cut short if the row gives
+its allowance. A peg can't share its name with a connector that sits elsewhere. With no line, that
+connector would be taken to sit at the peg, and a line that puts it elsewhere is a mistake.
 
 ## What's proved
 The proofs run from the wires as they were read to the list that's handed to the code that lays it
 out as text. They take the Python module's answers as they came.
 - The module is handed the layout file's contents, and each wire's outcome comes from a whole
-  answer about that wire's own route and connectors, however many crashes came between.
+  answer about that wire's own route and connectors, however many crashes came between. An empty
+  route is found from one whole list of the board's segments.
 - Each length in the list is the smallest multiple of 5 mm at or above the sum of that wire's
   segments, both allowances and the loops.
-- A wire never gets a length if the module says that one of its nodes or segments is missing. The
-  refusal names the first missing node, or else the first missing segment.
-- Nor does a wire get a length unless its route ends at each connector that the module says is a
-  node, one at each end if both are. If no node or segment is missing, that's the reason it's given.
-- Every other wire gets a length, unless that would overflow a 64-bit number.
+- Each allowance is the one in the wire's own row, or else the one in that connector's line. A wire
+  with neither never gets a length.
+- A typed route never gets a length if the module says that one of its nodes or segments is missing.
+  The refusal names the first missing node, or else the first missing segment.
+- Nor does it get a length unless it ends at each connector that the module says is on the board, one
+  at each end if both are. If no node or segment is missing, that's the reason it's given.
+- Every other wire with a typed route and both allowances gets a length, unless that would overflow
+  a 64-bit number.
+- An empty route gets a length only if exactly one route joins its connectors. Once that route is
+  found, the wire's outcome is the one that typing it would give, so long as the module gives the
+  same lengths both ways. A wire is only told that no route joins its connectors if none does.
 - Each wire is in the list once: with its length under its own gauge, or among the refused. Within
   each group they're in the planner's order, and no gauge is listed without a wire.
 - Apart from `--help`, the command prints that list's text once, or nothing. If it's written, the
@@ -83,17 +116,26 @@ The proofs don't say that a run finishes, or when it may give up. They don't cov
 or the code for a wrong command line.
 
 **Checked on every call:** the module answers for both connectors and each node and segment of the
-route, and each length is a positive whole number, and not a float, a string or a bool. Any other
-answer is never used. A wrong length that's positive and whole can't be told from a right one.
+route. Each length is a positive whole number, and not a float, a string or a bool, and so is each
+allowance, though it may be 0. Any other answer is never used. A wrong length that's positive and
+whole can't be told from a right one, and a segment that the module doesn't list can't be noticed.
+
+**Checked on every run:** the segments that were worked out to be on no ring really aren't on one,
+and no segment joins two parts of the board that were taken to be apart. The proofs about empty
+routes start from that check. If it failed, the run would end with exit code 101.
 
 **Only tested:**
 - Reading both files, the Python module's geometry, and src/board.py, which passes it each route.
-  That includes finding which connectors are named after nodes.
-- Laying the list out as text, the wording of its refusals and the order of its gauges. The printed
-  lists of generated harnesses are compared with a plain model's.
+  That includes looking up each connector's line, and finding which are named after nodes.
+- That a wire with exactly one route is never refused as having more. The search is compared with
+  trying every way, on every board of five nodes and on generated boards of twelve.
+- Laying the list out as text, the routes that `--routes` shows, the wording of its refusals and the
+  order of its gauges. The printed lists of generated harnesses are compared with a plain model's.
+- That 50,000 empty routes on a board of 2,000 nodes take under a minute, in test/long_routes.py.
 - That a run carries on after a crash, and prints the same list. test/crashes.py kills the real
   Python process during a run of 50,000 wires. test/deaths.py has it die as it starts, is handed the
   layout, loads, measures, looks up a connector and closes, and has its replacement die too. It also
-  has each call into the board raise an exception. Both include routes that miss a connector.
+  has each call into the board raise an exception. Both include routes that miss a connector, and
+  test/deaths.py also compares the routes that are found.
 - That a module whose answers fail those checks stops the run with no list. test/wrong_answers.py
   alters the real module to give such answers.
