@@ -1,7 +1,11 @@
 # Notes
 
 ## Open questions
-None.
+1. Should a cell that's exactly a name on the board, such as `P-2`, mean that connector, with no pin?
+   Today it's pin 2 of `P`, as the ticket on pins says, so an older list that leaves `P-2`'s route or
+   allowance empty is now refused until the cell gets a pin, as in `P-2-1`. Such a wire is also
+   refused wherever its length could be wrong for connector `P-2`, since rules 1, 4, 8 and 9 outrank
+   that ticket. This is the one exception to rule 11.
 
 ## What must always hold
 1. No wire is cut short. Its cut length is at least its segments, both allowances and its loops.
@@ -20,6 +24,10 @@ None.
 9. An allowance is never guessed: each comes from the wire's own row, or else from that connector's
    line.
 10. A typed route is never replaced, even if it takes a detour or is refused.
+11. A wire to a connector's pin gets the length, or the refusal, that it would get with no pin. But
+    if the whole cell is also a name on the board, it only gets a length that suits that connector
+    too.
+12. Each wire that's cut shows its `from` and `to` as I typed them.
 
 ## Other rules
 - A segment's length is the straight distance between its nodes, rounded up to a whole millimetre.
@@ -34,6 +42,8 @@ None.
   else the first segment or connector that doesn't fit the board.
 - A mistake in the wire list's format rejects the whole file, and the first one is reported.
 - A route or an allowance that holds only spaces is empty.
+- A pin is what follows the last hyphen of a `from` or `to` cell, unless there's nothing on one side
+  of it. Spaces before that hyphen aren't part of the connector, so `J1 - 3` goes by `J1`.
 - With `--routes`, a refused wire shows no route.
 - Blank rows are skipped, even above the headings. Any other row needs a cell for each heading.
 - A wire list needn't end with a line break, so one that's cut off in its last cell or between rows
@@ -49,6 +59,9 @@ None.
 - A typed route's fault is the first unknown node, or else the first pair that no segment joins, or
   else that it misses its connectors. An empty route's is a connector that's only a label, or else
   that no route joins the connectors, or more than one does.
+- A cell with a pin that's also a name on the board is only looked at if the wire has no other fault.
+  A typed route that misses that name's node is reported first, and then a cell that could mean two
+  connectors, `from` before `to`.
 - The layout file is read once, and after a crash the module loads those same contents again.
   Editing the file during a run changes nothing.
 - Each crash is reported on standard error. The list is only printed once it's complete.
