@@ -78,12 +78,7 @@ fn gauge_section(gauge: Str, cuts: [Cut]) -> Text {
   if cuts.any(cut => cut.route is not none) { rows[0].push("Route") }
 
   for cut in cuts {
-    var row: List<Text> = [
-      cut.wire.name,
-      "{cut.length}",
-      cut.wire.from.connector,
-      cut.wire.to.connector,
-    ]
+    var row: List<Text> = [cut.wire.name, "{cut.length}", cut.wire.from.cell(), cut.wire.to.cell()]
     if cut.route is some(route) { row.push(route) }
     rows.push(row)
   }

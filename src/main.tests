@@ -473,6 +473,162 @@ test "--routes shows the routes that touch a ring, and none for a refused wire" 
   })
 }
 
+const pin_board = example_board + "connector J1 J1 25\nconnector P2 J2 32\n"
+
+test "a wire goes by its pins' connectors, and shows its pins" with scenarios {
+  rows = """
+    W1,20,,J1-3,,P2-A,,
+    W2,20,,J1,,P2,,
+    W3,16,,P2-aa,,J1-12,,100+50
+    W4,20,,J1-3,,P2,0,
+    """
+  with_board(pin_board, rows, () => {
+    stdout = """
+      Gauge 20: 3 wires
+      Wire  Cut mm  From  To
+      W1      1510  J1-3  P2-A
+      W2      1510  J1    P2
+      W4      1475  J1-3  P2
+
+      Gauge 16: 1 wire
+      Wire  Cut mm  From   To
+      W3      1660  P2-aa  J1-12
+
+      """
+    expect run_command("board wires") == CommandResult { stdout }
+  })
+}
+
+test "--routes shows the route between two pins' connectors" with scenarios {
+  rows = """
+    W1,20,,P2-B,,J3-1,18,
+    W2,20,J2 B1 J1,J1-4,,P2-C,,
+    W3,22,J1 B1 J3 B1 J2,J1-5,10,P2-shield 2,,
+    """
+  with_board(pin_board, rows, () => {
+    stdout = """
+      Gauge 20: 2 wires
+      Wire  Cut mm  From  To    Route
+      W1      1305  P2-B  J3-1  J2 B1 J3
+      W2      1510  J1-4  P2-C  J2 B1 J1
+
+      Gauge 22: 1 wire
+      Wire  Cut mm  From  To           Route
+      W3      2300  J1-5  P2-shield 2  J1 B1 J3 B1 J2
+
+      """
+    expect run_command("--routes board wires") == CommandResult { stdout }
+  })
+}
+
+test "a typed route must end at its pins' connectors, unless they're labels" with scenarios {
+  rows = """
+    W1,20,J1 B1 J2,J1-1,25,P2-A,32,
+    W2,20,J1 B1,J1-2,25,P2-B,32,
+    W3,20,J1 B1 J2,J1-3,25,J3-7,18,
+    W4,20,J1 B1,J1-4,,S1-2,6,
+    """
+  with_board(pin_board, rows, () => {
+    stdout = """
+      Gauge 20: 2 wires
+      Wire  Cut mm  From  To
+      W1      1510  J1-1  P2-A
+      W4       635  J1-4  S1-2
+
+      Refused: 2 wires
+      W2  the route runs from J1 to B1, not from J1 to P2
+      W3  the route runs from J1 to J2, not from J1 to J3
+
+      """
+    expect run_command("board wires")
+      == CommandResult { exit_code: 1, stdout, stderr: "cutlist: refused 2 wires\n" }
+  })
+}
+
+test "a refusal names the connectors without their pins" with scenarios {
+  board = pin_board + """
+    node B2 1000 200
+    node J4 0 900
+    node J5 1000 600
+    segment J3 B2
+    segment J3 J5
+    segment B2 J5
+    connector P9 J4 10
+    connector P5 J5 10
+    """
+  rows = """
+    W1,20,,J1-1,,P2-A,,
+    W2,20,,J1-2,,j2-B,30,
+    W3,20,,J1-3,,J3-1,,
+    W4,20,,J1-4,,P9-1,,
+    W5,20,,P5-1,,J1-5,,
+    """
+  with_board(board, rows, () => {
+    stdout = """
+      Gauge 20: 1 wire
+      Wire  Cut mm  From  To
+      W1      1510  J1-1  P2-A
+
+      Refused: 4 wires
+      W2  connector j2 isn't on the board
+      W3  connector J3 has no allowance
+      W4  no route joins J1 and P9
+      W5  more than one route joins P5 and J1
+
+      """
+    expect run_command("board wires")
+      == CommandResult { exit_code: 1, stdout, stderr: "cutlist: refused 4 wires\n" }
+  })
+}
+
+test "a wire between two pins of one connector is a jumper" with scenarios {
+  rows = """
+    W1,22,,P2-A,,P2-B,,
+    W2,22,J1,J1-1,,J1-2,,40
+    W3,22,J1 B1,J1-1,,J1-3,,
+    """
+  with_board(pin_board, rows, () => {
+    stdout = """
+      Gauge 22: 2 wires
+      Wire  Cut mm  From  To    Route
+      W1        65  P2-A  P2-B  J2
+      W2        90  J1-1  J1-2  J1
+
+      Refused: 1 wire
+      W3  the route runs from J1 to B1, not from J1 to J1
+
+      """
+    expect run_command("--routes board wires")
+      == CommandResult { exit_code: 1, stdout, stderr: "cutlist: refused 1 wire\n" }
+  })
+}
+
+test "only `from` and `to` take a pin, after their last hyphen" with scenarios {
+  rows = """
+    W-1,20,, J1-3 ,,P2-A,,
+    W-2,20,,J1-,,P2,,
+    W-3,20,,J1,,-3,,
+    W-4,20,,J1-3-4,,P2,,
+    W-5,20,J1-3 B1 J2,J1-3,,P2-A,,
+    """
+  with_board(pin_board, rows, () => {
+    stdout = """
+      Gauge 20: 1 wire
+      Wire  Cut mm  From  To
+      W-1     1510  J1-3  P2-A
+
+      Refused: 4 wires
+      W-2  connector J1- isn't on the board
+      W-3  connector -3 isn't on the board
+      W-4  connector J1-3 isn't on the board
+      W-5  node J1-3 isn't on the board
+
+      """
+    expect run_command("board wires")
+      == CommandResult { exit_code: 1, stdout, stderr: "cutlist: refused 4 wires\n" }
+  })
+}
+
 // Unicode's white space, apart from the two characters that end a line.
 const spaces = "\t\u{b}\u{c} \u{85}\u{a0}\u{1680}\u{2000}\u{2001}\u{2002}\u{2003}\u{2004}\u{2005}"
   + "\u{2006}\u{2007}\u{2008}\u{2009}\u{200a}\u{2028}\u{2029}\u{202f}\u{205f}\u{3000}"

@@ -3,8 +3,26 @@ import csv
 import unicode
 import ./lengths { Millimetres }
 
-// `allowance` is none if its cell is empty, which leaves it to the layout.
-pub data End { connector: Text, allowance: Millimetres? }
+pub data End {
+  connector: Text,
+  // The rest of the cell as it was typed, such as `-3`. It's empty if there's no pin.
+  pin_suffix: Text = "",
+  // This is none if its cell is empty, which leaves it to the layout.
+  allowance: Millimetres?,
+}
+
+// Splits a `from` or `to` cell, which has no spaces around it, at its last hyphen.
+pub fn End.new(cell: Str, allowance: Millimetres?) -> End {
+  (before, pin) = cell.cut_last('-')
+  if before.is_empty() or (pin else "").is_empty() { return End { connector: cell, allowance } }
+
+  // No name on the board has a space, so keeping one would make `J1 - 3` a label.
+  connector = unicode.trim(before)
+  End { connector, pin_suffix: cell[connector.size..], allowance }
+}
+
+// The `from` or `to` cell as it was typed.
+pub fn End.cell(self) -> Text { @connector + @pin_suffix }
 
 pub data Wire {
   name: Text,
@@ -97,13 +115,13 @@ fn read_wire(row: Row) -> Wire {
 }
 
 fn read_end(row: Row, connector_column: Str, allowance_column: Str) -> End {
-  connector = filled_cell(row, connector_column)
+  typed = filled_cell(row, connector_column)
   text = cell(row, allowance_column)
-  if text.is_empty() { return End { connector, allowance: none } }
+  if text.is_empty() { return End(typed, none) }
 
   allowance = parse_length(text)
     else fail mistake(row, "{allowance_column} must be whole millimetres, such as 25")
-  End { connector, allowance }
+  End(typed, allowance)
 }
 
 // Loops are joined by + and not by spaces, so that 1 200 can't be read as 201 mm.

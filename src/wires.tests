@@ -67,6 +67,28 @@ test "an empty allowance is left to the layout, and isn't 0" {
     == [Wire { ..first_wire, from: End { connector: "J1", allowance: none } }]
 }
 
+fn end_of(cell: Str) -> End { parse(heading + "W1,20,,{cell},,J2,,")[0].from }
+
+test "a pin is what follows the last hyphen, and spaces aren't part of its connector" {
+  (cell, connector) = each(
+    ("J1-3", "J1"),
+    ("J1-3-4", "J1-3"),
+    ("J1--3", "J1-"),
+    ("--3", "-"),
+    ("P2-shield 2", "P2"),
+    ("Ø1-é", "Ø1"),
+    ("J1 - 3", "J1"),
+    ("J1\u{a0}-3", "J1"),
+  )
+  end = end_of(" {cell} ")
+  expect end.connector == connector and end.cell() == cell
+}
+
+test "a cell has no pin unless there's something on each side of its last hyphen" {
+  cell = each("J1", "J1-", "-3", "-", "--", "J1-3-", "J1\u{2013}3")
+  expect end_of(" {cell} ") == End { connector: cell, allowance: none }
+}
+
 test "a length is never guessed" {
   length = each("-5", "+5", "2.5", "1.000", "1 200", "5+", "5mm", "9223372036854775808")
   expect complaint(heading + "W1,20,A B,J1,{length},J2,1,")
@@ -117,6 +139,13 @@ test "a stray quote or line ending can't swallow a wire" {
   expect parse(rows.join(line_end)) fails BadWireList { .. }
 }
 
+// Any connector may have a pin. One with a hyphen needs a pin, or it would be read as having one.
+fn listable_end(end: End) -> End {
+  has_pin = not end.pin_suffix.is_empty() or end.connector.contains("-")
+  pin_suffix = if has_pin { "-{end.pin_suffix.replace("-", "")}." } else { "" }
+  End { ..end, connector: "({end.connector})", pin_suffix }
+}
+
 // Makes any generated wire one that a planner could list, with a name of its own.
 fn listable(number: Int, wire: Wire) -> Wire {
   Wire {
@@ -124,8 +153,8 @@ fn listable(number: Int, wire: Wire) -> Wire {
     name: "#{number} {wire.name}.",
     gauge: "({wire.gauge})",
     route: wire.route.map(node => "N{unicode.words(node).join("_")}"),
-    from: End { ..wire.from, connector: "({wire.from.connector})" },
-    to: End { ..wire.to, connector: "({wire.to.connector})" },
+    from: listable_end(wire.from),
+    to: listable_end(wire.to),
   }
 }
 
@@ -136,9 +165,9 @@ fn cells_of(wire: Wire) -> List<Text> {
     wire.name,
     wire.gauge,
     wire.route.join(" "),
-    wire.from.connector,
+    wire.from.connector + wire.from.pin_suffix,
     allowance_cell(wire.from),
-    wire.to.connector,
+    wire.to.connector + wire.to.pin_suffix,
     allowance_cell(wire.to),
     wire.loops.map(length => "{length}").join("+"),
   ]
