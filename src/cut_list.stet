@@ -101,15 +101,18 @@ fn explain(refused: Refused) -> Text {
   match refused.reason {
     :unknown_node(node) => "node {node} isn't on the board"
     :no_segment(start, end) => "no segment joins {start} and {end}"
-    :wrong_ends => {
-      (first, last) = wire.route_ends()
-      connectors = "from {wire.from.connector} to {wire.to.connector}"
-      "the route runs from {first} to {last}, not {connectors}"
-    }
+    :wrong_ends => explain_ends(wire, wire.from.connector, wire.to.connector)
     :unknown_connector(connector) => "connector {connector} isn't on the board"
     :no_route => "no route joins {wire.from.connector} and {wire.to.connector}"
     :several_routes => "more than one route joins {wire.from.connector} and {wire.to.connector}"
     :no_allowance(connector) => "connector {connector} has no allowance"
     :too_long => "its length is too large to work out"
+    :misses_namesake(from, to) => explain_ends(wire, from, to)
+    :two_meanings(end) => "{end.cell()} is both a name on the board and a pin of {end.connector}"
   }
+}
+
+fn explain_ends(wire: Wire, from: Str, to: Str) -> Text {
+  (first, last) = wire.route_ends()
+  "the route runs from {first} to {last}, not from {from} to {to}"
 }

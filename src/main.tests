@@ -629,6 +629,77 @@ test "only `from` and `to` take a pin, after their last hyphen" with scenarios {
   })
 }
 
+test "a typed route that misses a connector with a hyphen in its name is never cut" with scenarios {
+  board = pin_board + """
+    node K-1 0 100
+    segment J1 K-1
+    connector P-2 J2 32
+    connector P-1 J1 10
+    """
+  rows = """
+    W1,20,J1 B1,J1,25,P-2,32,
+    W2,20,J1 B1,K-1,5,S1-2,0,
+    W3,20,J1 B1,J1-3,,P-1,10,
+    W4,20,J2 B1 J1,J1-3,,P-2,32,
+    W5,20,,J1,,P-2-A,,
+    W6,20,,J1,,P-2,,
+    W7,20,J1 B1 J2,J1,,P-2,,
+    """
+  with_board(board, rows, () => {
+    stdout = """
+      Gauge 20: 2 wires
+      Wire  Cut mm  From  To
+      W4      1510  J1-3  P-2
+      W5      1510  J1    P-2-A
+
+      Refused: 5 wires
+      W1  the route runs from J1 to B1, not from J1 to P-2
+      W2  the route runs from J1 to B1, not from K-1 to S1
+      W3  the route runs from J1 to B1, not from J1 to P-1
+      W6  connector P isn't on the board
+      W7  connector P has no allowance
+
+      """
+    expect run_command("board wires")
+      == CommandResult { exit_code: 1, stdout, stderr: "cutlist: refused 5 wires\n" }
+  })
+}
+
+test "a cell that could mean two connectors is only cut if it makes no difference" with scenarios {
+  board = pin_board + """
+    connector P2-A J3 32
+    connector P2-B J2 60
+    connector P2-C J2 32
+    """
+  rows = """
+    W1,20,,J1,,P2-A,32,
+    W2,20,J1 B1 J2,J1,,P2-A,32,
+    W3,20,,P2-B,,P2-A,,
+    W4,20,,J1,,P2-B,32,
+    W5,20,,J1,,P2-C,,
+    W6,20,,J1,,P2-A-1,,
+    W7,20,,J1,,P2-D,,
+    """
+  with_board(board, rows, () => {
+    stdout = """
+      Gauge 20: 4 wires
+      Wire  Cut mm  From  To
+      W4      1510  J1    P2-B
+      W5      1510  J1    P2-C
+      W6      1065  J1    P2-A-1
+      W7      1510  J1    P2-D
+
+      Refused: 3 wires
+      W1  P2-A is both a name on the board and a pin of P2
+      W2  the route runs from J1 to J2, not from J1 to P2-A
+      W3  P2-B is both a name on the board and a pin of P2
+
+      """
+    expect run_command("board wires")
+      == CommandResult { exit_code: 1, stdout, stderr: "cutlist: refused 3 wires\n" }
+  })
+}
+
 // Unicode's white space, apart from the two characters that end a line.
 const spaces = "\t\u{b}\u{c} \u{85}\u{a0}\u{1680}\u{2000}\u{2001}\u{2002}\u{2003}\u{2004}\u{2005}"
   + "\u{2006}\u{2007}\u{2008}\u{2009}\u{200a}\u{2028}\u{2029}\u{202f}\u{205f}\u{3000}"

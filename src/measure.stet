@@ -4,6 +4,7 @@ import runtime
 import tasks
 import ./board { Board, Geometry, Segment, Survey }
 import ./cut_list { Entry }
+import ./namesakes
 import ./network { Network }
 import ./outcomes
 import ./wires { Wire }
@@ -88,11 +89,16 @@ pub fn measure_wires(board: Board, wires: [Wire], shows_routes: Bool = false) ->
 
   var entries = List<Entry>()
   for wire in wires {
-    answer = survey(board, wire)
-    outcome = if wire.route.is_empty() {
+    answer = survey(board, wire.name, wire.route, wire.from.connector, wire.to.connector)
+    var outcome = if wire.route.is_empty() {
       outcomes.decide_found(wire, answer, routes)
     } else {
       outcomes.decide(wire, answer)
+    }
+
+    if outcome is :cut(_) and wire.has_pin() {
+      cells = survey(board, wire.name, [], wire.from.cell(), wire.to.cell())
+      if namesakes.fault(wire, answer, cells) is some(reason) { outcome = :refused(reason) }
     }
 
     route = if shows_routes { outcomes.route_text(wire, answer, routes) } else { none }
@@ -119,12 +125,12 @@ fn segments(board: Board) -> List<Segment> {
   }
 }
 
-fn survey(board: Board, wire: Wire) -> Survey {
-  match ask(wire.name, () => board.survey(wire.route, wire.from.connector, wire.to.connector)) {
+fn survey(board: Board, wire: Str, route: [Text], from: Str, to: Str) -> Survey {
+  match ask(wire, () => board.survey(route, from, to)) {
     :ok(answer) => answer
 
     // The same bytes have already loaded, so they can't have a mistake after a crash.
-    :failed(_) | :malformed => fail GeometryFailed { trouble: :impossible_answer, wire: wire.name }
+    :failed(_) | :malformed => fail GeometryFailed { trouble: :impossible_answer, wire }
     :timed_out | :canceled => panic("nothing limits or cancels a run")
   }
 }

@@ -103,6 +103,11 @@ test "the segments aren't asked for if every route is typed" {
   expect Geometry.segments never called
 }
 
+test "a wire without a pin is asked about once" {
+  _ = measure_wires(open_board(layout), [wire("W1", "A B")])
+  expect Geometry.survey.calls.size == 1
+}
+
 fn answer(
   on_board: List<Bool>,
   segments: List<Int?>,

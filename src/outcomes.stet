@@ -18,6 +18,9 @@ pub type Refusal =
   // The faults of a wire whose route is good.
   | no_allowance(Text)
   | too_long
+  // The faults of a cell that's read as a pin, but is also a name on the board.
+  | misses_namesake(from: Text, to: Text)
+  | two_meanings(End)
 
 pub spec fn is_on_board(survey: Survey) -> Bool {
   survey.on_board.all(found => found) and survey.segments.all(segment => segment is not none)

@@ -34,6 +34,10 @@ pub data Wire {
   loops: List<Millimetres> = [],
 }
 
+pub fn Wire.has_pin(self) -> Bool {
+  not @from.pin_suffix.is_empty() or not @to.pin_suffix.is_empty()
+}
+
 // The typed route's first and last nodes, which are the same if it has only one.
 pub fn Wire.route_ends(self) -> (Str, Str) {
   require not @route.is_empty()
