@@ -19,6 +19,10 @@ const layout = """
   connector A A 21
   connector P C 32
   connector Q C 0
+  connector X-1 C 32
+  connector A-1 C 32
+  connector P-1 C 32
+  connector P-2 C 0
   """
 
 const heading = "wire,gauge,route,from,from_allowance,to,to_allowance,loops\n"
@@ -799,6 +803,20 @@ table Name | node: Node? | allowance: Int? {
 // Few routes end at a node that's drawn by itself, so a connector may take its name from an end.
 type Connector = first_node | last_node | named(Name)
 
+table Pin | suffix: Str {
+  no_pin  | ""
+  one     | "-1"
+  two     | "-2"
+  word    | "-shield 2"
+}
+
+// Where a whole cell is also in the layout, the connector whose line says the same as the cell's.
+table model_namesake(connector: Name, pin: Pin) -> Name? {
+  :x or :a or :p | :one => :p
+  :p             | :two => :q
+  _              | _    => none
+}
+
 data Planned {
   gauge: Gauge,
   start: Node,
@@ -808,6 +826,7 @@ data Planned {
   loops: List<u8>,
   // The route's cell is left empty, so `start` and `steps` only choose the connectors.
   is_left_empty: Bool = false,
+  pins: (Pin, Pin) = (:no_pin, :no_pin),
 }
 
 table model_segment(start: Node, end: Node) -> Int? {
@@ -858,6 +877,11 @@ fn named_after(node: Node) -> Name { Name.from_name(node.name) else panic("each 
 
 fn Name.label(self) -> Text { @name.upper_ascii() }
 
+fn cells_of(wire: Planned) -> (Text, Text) {
+  (from, to) = connectors_of(wire)
+  (from.label() + wire.pins.0.suffix, to.label() + wire.pins.1.suffix)
+}
+
 fn model_places(connector: Name) -> List<Node> {
   if connector.node is some(node) { [node] } else { [:a, :b, :c, :d, :e, :f, :g] }
 }
@@ -874,8 +898,34 @@ fn model_routes(so_far: [Node], end: Node) -> List<List<Node>> {
     .flat_map(node => model_routes(so_far + [node], end))
 }
 
-// The spec's rule, worked out the slow way.
+// The spec's rule, worked out the slow way. Pins only matter where a whole cell is in the layout.
 fn model_outcome(wire: Planned) -> ModelOutcome {
+  outcome = model_without_pins(wire)
+  :cut(_, route) = outcome else return outcome
+
+  (from, to) = connectors_of(wire)
+  cells = cells_of(wire)
+  whole = (model_namesake(from, wire.pins.0), model_namesake(to, wire.pins.1))
+  if not wire.is_left_empty and not model_ends_at(route, whole.0 else from, whole.1 else to) {
+    from_name = if whole.0 is none { from.label() } else { cells.0 }
+    to_name = if whole.1 is none { to.label() } else { cells.1 }
+    return model_wrong_ends(route, from_name, to_name)
+  }
+
+  ends = [(cells.0, from, whole.0, wire.allowances.0), (cells.1, to, whole.1, wire.allowances.1)]
+  for (cell, connector, namesake, typed) in ends {
+    other = namesake else continue
+    is_same =
+      connector.node == other.node and (typed is not none or connector.allowance == other.allowance)
+    if connector.node is not none and not is_same {
+      return :refused("{cell} is both a name on the board and a pin of {connector.label()}")
+    }
+  }
+
+  outcome
+}
+
+fn model_without_pins(wire: Planned) -> ModelOutcome {
   if not wire.is_left_empty { return model_typed(wire, route_of(wire)) }
 
   (from, to) = connectors_of(wire)
@@ -900,13 +950,7 @@ fn model_typed(wire: Planned, route: [Node]) -> ModelOutcome {
   }
 
   (from, to) = connectors_of(wire)
-  first = route[0]
-  last = route[route.size - 1]
-  good_ends = model_places(from).flat_map(start => model_places(to).map(end => (start, end)))
-  if not good_ends.has((first, last)) and not good_ends.has((last, first)) {
-    ends = "from {label(first)} to {label(last)}"
-    return :refused("the route runs {ends}, not from {from.label()} to {to.label()}")
-  }
+  if not model_ends_at(route, from, to) { return model_wrong_ends(route, from.label(), to.label()) }
 
   for (connector, typed) in [(from, wire.allowances.0), (to, wire.allowances.1)] {
     length += typed.map(allowance => Int(allowance))
@@ -919,6 +963,18 @@ fn model_typed(wire: Planned, route: [Node]) -> ModelOutcome {
   :cut(length, copy route)
 }
 
+fn model_ends_at(route: [Node], from: Name, to: Name) -> Bool {
+  first = route[0]
+  last = route[route.size - 1]
+  good_ends = model_places(from).flat_map(start => model_places(to).map(end => (start, end)))
+  good_ends.has((first, last)) or good_ends.has((last, first))
+}
+
+fn model_wrong_ends(route: [Node], from: Str, to: Str) -> ModelOutcome {
+  ends = "from {label(route[0])} to {label(route[route.size - 1])}"
+  :refused("the route runs {ends}, not from {from} to {to}")
+}
+
 fn wire_count(count: Int) -> Text {
   if count == 1 { "1 wire" } else { "{count.with_commas()} wires" }
 }
@@ -927,11 +983,11 @@ fn wire_count(count: Int) -> Text {
 fn model_run(planned: [Planned], shows_routes: Bool) -> CommandResult {
   var gauges = Map<Gauge, List<Text>>(), refused = List<Text>()
   for number, wire in planned {
-    (from, to) = connectors_of(wire)
+    (from, to) = cells_of(wire)
     match model_outcome(wire) {
       :cut(length, route) => {
         nodes = if shows_routes { " {route.map(label).join(" ")}" } else { "" }
-        row = "W{number} {length} {from.label()} {to.label()}{nodes}\n"
+        row = "W{number} {length} {from} {to}{nodes}\n"
         gauges.get_or_insert(wire.gauge, []).push(row)
       }
       :refused(reason) => refused.push("W{number} {reason}\n")
@@ -955,8 +1011,8 @@ fn cell_for(allowance: u8?) -> Text { allowance.map(length => "{length}") else "
 fn row_for(number: Int, wire: Planned) -> Text {
   route = if wire.is_left_empty { "" } else { route_of(wire).map(label).join(" ") }
   loops = wire.loops.map(extra => "{extra}").join("+")
-  (from, to) = connectors_of(wire)
-  ends = "{from.label()},{cell_for(wire.allowances.0)},{to.label()},{cell_for(wire.allowances.1)}"
+  (from, to) = cells_of(wire)
+  ends = "{from},{cell_for(wire.allowances.0)},{to},{cell_for(wire.allowances.1)}"
   "W{number},{wire.gauge.label},{route},{ends},{loops}\n"
 }
 
@@ -1007,6 +1063,27 @@ test "every pair of connectors is tried with an empty route" with scenarios {
     for to in Name.all {
       connectors = (Connector.named(from), Connector.named(to))
       wire = Planned { gauge: :bare, start: :a, steps: [], connectors, allowances, loops: [7] }
+      planned.push(Planned { ..wire, is_left_empty: true })
+    }
+  }
+
+  expect_model_list(planned)
+}
+
+test "every pair of pins is tried on connectors with and without a namesake" with scenarios {
+  allowances: (u8?, u8?) = each((1, 2), (0, none), (none, 0), (none, none))
+  names: List<Name> = [:a, :b, :p, :x]
+  ends = names.flat_map(name => Pin.all.map(pin => (Connector.named(name), pin)))
+  var planned = List<Planned>()
+  for (from, from_pin) in ends {
+    for (to, to_pin) in ends {
+      connectors = (from, to)
+      pins = (from_pin, to_pin)
+      wire = Planned { gauge: :bare, start: :c, steps: [], connectors, allowances, loops: [], pins }
+      planned.push(wire)
+      planned.push(Planned { ..wire, steps: [:jump(:b)] })
+      planned.push(Planned { ..wire, steps: [:jump(:b), :jump(:a)] })
+      planned.push(Planned { ..wire, start: :a, steps: [:jump(:b)] })
       planned.push(Planned { ..wire, is_left_empty: true })
     }
   }
