@@ -4,8 +4,8 @@ import sim
 import ./board { BadLayout, Connector, ConnectorLine }
 import ./wires { End }
 
-const layout =
-  "node A 0 0\nnode B 0 101\nnode C 0 303\nsegment A B\nsegment B C" + "\nconnector P1 C 32"
+const layout = "node A 0 0\nnode B 0 101\nnode C 0 303\nsegment A B\nsegment B C"
+  + "\nconnector P1 C 32\nconnector P-2 C 32"
 
 fn wire(name: Str, route: Str) -> Wire {
   end = End { connector: "J1", allowance: 10 }
@@ -20,7 +20,10 @@ fn measured() -> List<(outcomes.Outcome, Text?)> {
     to: End { connector: "A", allowance: 10 },
   }
 
-  harness = [wire("W1", "A B"), wire("W2", "A C"), wire("W3", "C B A"), found]
+  // This takes two questions.
+  pinned = Wire { ..wire("W5", "A B"), to: End("P-2", 10) }
+
+  harness = [wire("W1", "A B"), wire("W2", "A C"), wire("W3", "C B A"), found, pinned]
   measure_wires(open_board(layout), harness, shows_routes: true)
     .map(entry => (entry.outcome, entry.route))
 }
@@ -30,6 +33,7 @@ const uninterrupted: List<(outcomes.Outcome, Text?)> = [
   (:refused(:no_segment("A", "C")), "A C"),
   (:cut(325), "C B A"),
   (:cut(345), "C B A"),
+  (:refused(:misses_namesake("J1", "P-2")), "A B"),
 ]
 
 // Says whether each call crashes. Once the list runs out, none does.
@@ -75,12 +79,12 @@ fn measured_despite(counts: [Int]) -> List<(outcomes.Outcome, Text?)> {
 
 type FewCrashes = Int where 0 <= it <= 9
 
-test "crashes don't change any wire's outcome or route" (counts: [FewCrashes; 6]) {
+test "crashes don't change any wire's outcome or route" (counts: [FewCrashes; 8]) {
   expect measured_despite(counts.map(count => count)) == uninterrupted
 }
 
 test "each question gets ten tries of its own" {
-  expect measured_despite([9, 9, 9, 9, 9, 9]) == uninterrupted
+  expect measured_despite([9, 9, 9, 9, 9, 9, 9, 9]) == uninterrupted
 }
 
 test "a module that keeps dying at one wire stops the run" {

@@ -14,6 +14,7 @@ node D 0 100
 segment A B
 segment B C
 connector P1 C 32
+connector P-2 C 32
 """
 
 WIRE_LIST = """\
@@ -22,6 +23,7 @@ W1,20,A B,J1,0,S1,0,
 W2,20,A C,J1,0,J2,0,
 W3,18,A B C,J1,25,J2,30,100+50
 W4,20,A B,A,0,D,0,
+W5,20,A B,A-1,0,P-2,0,
 """
 
 # With these wires, the module is asked for all its segments before it's asked about any wire.
@@ -30,13 +32,15 @@ wire,gauge,route,from,from_allowance,to,to_allowance,loops
 W1,20,,P1,,A,0,
 W2,20,,A,0,D,0,
 W3,20,,B,5,P1,,
+W4,20,,B-1,5,P1-A,,
 """
 
 FOUND_LIST = """\
-Gauge 20: 2 wires
-Wire  Cut mm  From  To  Route
-W1       735  P1    A   C B A
-W3       240  B     P1  B C
+Gauge 20: 3 wires
+Wire  Cut mm  From  To    Route
+W1       735  P1    A     C B A
+W3       240  B     P1    B C
+W4       240  B-1   P1-A  B C
 
 Refused: 1 wire
 W2  no route joins A and D
@@ -51,9 +55,10 @@ Gauge 18: 1 wire
 Wire  Cut mm  From  To
 W3       910  J1    J2
 
-Refused: 2 wires
+Refused: 3 wires
 W2  no segment joins A and C
 W4  the route runs from A to B, not from A to D
+W5  the route runs from A to B, not from A to P-2
 """
 
 

@@ -136,10 +136,10 @@ for name, method in list(vars(formgeom.Formboard).items()):
         setattr(formgeom.Formboard, name, failing(method))
 """
 
-# A run adds 4 nodes, 2 segments and a connector. With typed routes, it then asks about 9 nodes, 5
-# segments and, twice each, 8 connectors. With empty ones, it lists the segments, measures 2, and asks
-# twice about each of 6 connectors.
-for finds_routes, call_count, expected in [(False, 37, CUT_LIST), (True, 22, FOUND_LIST)]:
+# A run adds 4 nodes, 2 segments and 2 connectors. With typed routes, it then asks about 11 nodes, 6
+# segments and, twice each, 10 connectors and 2 whole cells. With empty ones, it lists the segments,
+# measures 2, and asks twice about each of 8 connectors and 2 whole cells.
+for finds_routes, call_count, expected in [(False, 49, CUT_LIST), (True, 31, FOUND_LIST)]:
     for at in range(call_count):
         for exception in ["RuntimeError", "SystemExit"]:
             code, printed, log = build.run(FAIL_ONCE.format(at=at, exception=exception), finds_routes)

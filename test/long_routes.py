@@ -1,7 +1,8 @@
 #!/usr/bin/env python3
 """Runs 50,000 empty routes on a board of 2,000 nodes, which has to take seconds and not minutes.
 
-The nodes are in one line, since that makes the routes longest, with a ring at its far end.
+The nodes are in one line, since that makes the routes longest, with a ring at its far end. Most
+wires have pins.
 """
 
 import os
@@ -26,12 +27,13 @@ Path("board").write_text("\n".join(layout))
 rows, cuts, refused = ["wire,gauge,route,from,from_allowance,to,to_allowance,loops"], [], []
 for wire in range(WIRES):
     start, end = rng.randrange(NODES), rng.randrange(NODES)
-    rows.append(f"W{wire},20,,P{start},,P{end},,")
+    cells = [f"P{node}{rng.choice(['', '-3', '-A'])}" for node in (start, end)]
+    rows.append(f"W{wire},20,,{cells[0]},,{cells[1]},,")
     if start != end and max(start, end) > RING_START:
         refused.append(f"W{wire} more than one route joins P{start} and P{end}")
     else:
         length = abs(places[start] - places[end]) + allowances[start] + allowances[end]
-        cuts.append(f"W{wire} {length + -length % 5} P{start} P{end}")
+        cuts.append(f"W{wire} {length + -length % 5} {' '.join(cells)}")
 Path("wires").write_text("\n".join(rows))
 
 expected = [f"Gauge 20: {len(cuts):,} wires", "Wire Cut mm From To", *cuts, "", f"Refused: {len(refused)} wires", *refused]

@@ -58,13 +58,17 @@ for connector in ["J1", "S1"]:
         expect_no_list(run, KEEPS_FAILING.format("W1"), (connector, found))
 
 
-def with_line(line):
-    """Gives a line to S1, which is W1's `to`."""
-    return build.run(f"Formboard.connector = lambda board, name: {line} if name == 'S1' else None")
+def with_line(line, connector="S1"):
+    """Gives a line to one connector. S1 is W1's `to`."""
+    return build.run(f"""
+real_connector = Formboard.connector
+Formboard.connector = lambda board, name: {line} if name == {connector!r} else real_connector(board, name)
+""")
 
 
 expect_list(with_line("('B', 0)"), CUT_LIST)
 expect_no_list(with_line("('B', -1)"), IMPOSSIBLE.format("W1"), "a negative allowance")
+expect_no_list(with_line("('B', -1)", "P-2"), IMPOSSIBLE.format("W5"), "a whole cell's negative allowance")
 for line in ["('B', True)", "('B', 2.5)", "('B', '5')", "('B', None)", "('B', 2**63)", "(None, 5)", "False"]:
     expect_no_list(with_line(line), KEEPS_FAILING.format("W1"), line)
 
