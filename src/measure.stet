@@ -4,9 +4,9 @@ import runtime
 import tasks
 import ./board { Board, Geometry, Segment, Survey }
 import ./cut_list { Entry }
-import ./namesakes
+import ./namesakes { whole_survey, whole_wire }
 import ./network { Network }
-import ./outcomes
+import ./outcomes { Outcome }
 import ./wires { Wire }
 
 // A module that dies this many times in a row at one question would probably never answer it.
@@ -36,32 +36,63 @@ pub spec fn is_measured(entry: Entry) -> Bool {
       and if route.is_empty() {
         any Geometry.segments(_) returned :ok(listed) {
           listed.all(segment => segment.length > 0)
-            and entry.outcome == outcomes.decide_found(entry.wire, answer, Network(listed))
+            and follows(entry, answer, outcomes.decide_found(entry.wire, answer, Network(listed)))
         }
       } else {
-        entry.outcome == outcomes.decide(entry.wire, answer)
+        follows(entry, answer, outcomes.decide(entry.wire, answer))
+      }
+  }
+}
+
+// The outcome is the one that was decided, unless that's a length and a namesake rules it out.
+spec fn follows(entry: Entry, answer: Survey, decided: Outcome) -> Bool {
+  if decided is :cut(_) and entry.wire.has_pin() {
+    any Geometry.survey(_, _, from, to) returned :ok(cells) {
+      from == entry.wire.from.cell()
+        and to == entry.wire.to.cell()
+        and match namesakes.fault(entry.wire, answer, cells) {
+          some(reason) => entry.outcome == :refused(reason)
+          none => entry.outcome == decided
+        }
+    }
+  } else {
+    entry.outcome == decided
+  }
+}
+
+// The length is right by what the module said of this wire. If it has a pin, the length is also
+// right for any connector that has a whole cell as its name.
+pub spec fn is_right_length(wire: Wire, length: Int) -> Bool {
+  any Geometry.survey(_, route, from, to) returned :ok(answer) {
+    route == wire.route
+      and from == wire.from.connector
+      and to == wire.to.connector
+      and is_length_for(wire, answer, length)
+      and if wire.has_pin() {
+        any Geometry.survey(_, _, from_cell, to_cell) returned :ok(cells) {
+          from_cell == wire.from.cell()
+            and to_cell == wire.to.cell()
+            and is_length_for(whole_wire(wire, cells), whole_survey(answer, cells), length)
+        }
+      } else {
+        true
       }
   }
 }
 
 // The module found this wire's whole route, which ends at its connectors, both allowances were
 // given, and the length is the least multiple of 5 mm that covers it.
-pub spec fn is_right_length(wire: Wire, length: Int) -> Bool {
-  any Geometry.survey(_, route, from, to) returned :ok(answer) {
-    route == wire.route
-      and from == wire.from.connector
-      and to == wire.to.connector
-      and if route.is_empty() {
-        any Geometry.segments(_) returned :ok(listed) {
-          outcomes.is_found_length(wire, answer, listed, length)
-        }
-      } else {
-        outcomes.is_on_board(answer)
-          and outcomes.ends_at_connectors(wire, answer)
-          and outcomes.has_allowances(wire, answer)
-          and length % 5 == 0
-          and length - 5 < outcomes.raw_length(wire, answer) <= length
-      }
+spec fn is_length_for(wire: Wire, answer: Survey, length: Int) -> Bool {
+  if wire.route.is_empty() {
+    any Geometry.segments(_) returned :ok(listed) {
+      outcomes.is_found_length(wire, answer, listed, length)
+    }
+  } else {
+    outcomes.is_on_board(answer)
+      and outcomes.ends_at_connectors(wire, answer)
+      and outcomes.has_allowances(wire, answer)
+      and length % 5 == 0
+      and length - 5 < outcomes.raw_length(wire, answer) <= length
   }
 }
 

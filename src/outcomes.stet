@@ -132,6 +132,9 @@ pub fn decide(wire: Wire, survey: Survey) -> Outcome {
   // A typed route is never refused for the faults of an empty one.
   claim result is not :refused(:unknown_connector(_) | :no_route | :several_routes)
 
+  // Namesakes are only looked at afterwards.
+  claim result is not :refused(:misses_namesake(_, _) | :two_meanings(_))
+
   if survey.on_board.find(false) is some(at) { return :refused(:unknown_node(wire.route[at])) }
 
   var lengths = List<Millimetres>()
@@ -212,6 +215,23 @@ pub proof fn found_is_as_typed(
   claim decide_found(wire, survey, routes) == decide(Wire { ..wire, route: found.nodes }, typed)
 
   prove is_on_board(typed)
+}
+
+// A wire's pins change neither its length nor its refusal.
+pub proof fn pins_are_ignored(wire: Wire, survey: Survey, routes: Network) {
+  require survey.is_possible_for(wire.route)
+
+  spec bare = Wire {
+    ..wire,
+    from: End { ..wire.from, pin_suffix: "" },
+    to: End { ..wire.to, pin_suffix: "" },
+  }
+
+  claim if wire.route.is_empty() {
+    decide_found(wire, survey, routes) == decide_found(bare, survey, routes)
+  } else {
+    decide(wire, survey) == decide(bare, survey)
+  }
 }
 
 // The wire's nodes, as they were typed or else found, with a space between them. It's none if the

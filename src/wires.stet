@@ -11,13 +11,20 @@ pub data End {
   allowance: Millimetres?,
 }
 
-// Splits a `from` or `to` cell, which has no spaces around it, at its last hyphen.
+// Splits a `from` or `to` cell at its last hyphen.
 pub fn End.new(cell: Str, allowance: Millimetres?) -> End {
+  // Nothing that was typed is lost.
+  claim result.cell() == cell and result.allowance == allowance
+
+  // It has a pin just when there's something on each side of its last hyphen.
+  claim result.pin_suffix.is_empty()
+    == (cell.bytes.find_last('-') is not some(at) or at == 0 or at == cell.size - 1)
+
   (before, pin) = cell.cut_last('-')
   if before.is_empty() or (pin else "").is_empty() { return End { connector: cell, allowance } }
 
   // No name on the board has a space, so keeping one would make `J1 - 3` a label.
-  connector = unicode.trim(before)
+  (connector, _) = unicode.split_suffix_where(before, char => char.is_space())
   End { connector, pin_suffix: cell[connector.size..], allowance }
 }
 
