@@ -213,8 +213,6 @@ pub proof fn found_is_as_typed(
   require typed.is_possible_for(found.nodes), typed.from == survey.from, typed.to == survey.to
   require not typed.on_board.has(false), typed.segments == found.lengths.map(length => some(length))
   claim decide_found(wire, survey, routes) == decide(Wire { ..wire, route: found.nodes }, typed)
-
-  prove is_on_board(typed)
 }
 
 // A wire's pins change neither its length nor its refusal.
