@@ -51,7 +51,7 @@ a comment.
 | `wire` | The wire's name, which no other wire may have |
 | `gauge` | Any label, such as `20` or `0.5 mm2` |
 | `route` | The nodes that it passes, with spaces between them. If it's empty, the route is found on the board |
-| `from`, `to` | The connector at each end |
+| `from`, `to` | The connector at each end, which may end in a pin, such as `J1-3` |
 | `from_allowance`, `to_allowance` | Each connector's backshell allowance, which may be 0. If it's empty, the connector's line gives it |
 | `loops` | Its service loops, such as `100` or `100+50`. It's empty if there are none |
 
@@ -66,6 +66,21 @@ label. So with these lines in the layout, a wire can be listed as just `W1,20,,J
 A filled allowance wins over the connector's line, even if it's 0. A wire with neither is refused:
 
     W5  connector J3 has no allowance
+
+## Pins
+A `from` or `to` cell may end in a pin, as in `W1,20,,J1-3,,P2-A,,`. The pin follows the cell's last
+hyphen, and the connector comes before it. If either would be empty, as in `J1-` or `-3`, there's no
+pin. The wire goes by its connector in every way, and pins aren't checked. From and To show the whole
+cell, and a refusal names just the connectors. The nodes of a typed route take no pins.
+
+**If a connector has a hyphen in its name, always give it a pin,** as in `P-2-1`. By itself, `P-2` is
+pin 2 of `P`. So that this can't cut a wire short, a cell that's also a name on the board only gets a
+length that suits both meanings. A typed route has to end at that name's node. If both connectors are
+on the board, they have to sit at one node and give the wire the same allowance. These two refusals
+name the whole cell:
+
+    W2  the route runs from J1 to B1, not from J1 to P-2
+    W3  P2-A is both a name on the board and a pin of P2
 
 ## Empty routes
 An empty route runs along segments from the node of `from` to the node of `to`, and passes no node
@@ -103,10 +118,16 @@ out as text. They take the Python module's answers as they came.
 - Nor does it get a length unless it ends at each connector that the module says is on the board, one
   at each end if both are. If no node or segment is missing, that's the reason it's given.
 - Every other wire with a typed route and both allowances gets a length, unless that would overflow
-  a 64-bit number.
+  a 64-bit number, or a cell with a pin is also a name on the board.
 - An empty route gets a length only if exactly one route joins its connectors. Once that route is
   found, the wire's outcome is the one that typing it would give, so long as the module gives the
   same lengths both ways. A wire is only told that no route joins its connectors if none does.
+- A wire with pins gets the length or the refusal that it would get without them, so long as the
+  module says the same of a name each time. The one exception is a cell with a pin that's also a name
+  on the board. That wire may be refused instead, and any length that it gets is right for both
+  meanings.
+- Splitting a cell loses nothing that was typed, and finds a pin just when there's something on each
+  side of the last hyphen. Where the split falls is only tested.
 - Each wire is in the list once: with its length under its own gauge, or among the refused. Within
   each group they're in the planner's order, and no gauge is listed without a wire.
 - Apart from `--help`, the command prints that list's text once, or nothing. If it's written, the
@@ -129,13 +150,15 @@ routes start from that check. If it failed, the run would end with exit code 101
   That includes looking up each connector's line, and finding which are named after nodes.
 - That a wire with exactly one route is never refused as having more. The search is compared with
   trying every way, on every board of five nodes and on generated boards of twelve.
-- Laying the list out as text, the routes that `--routes` shows, the wording of its refusals and the
-  order of its gauges. The printed lists of generated harnesses are compared with a plain model's.
+- That a cell that's also a name on the board is still cut where both meanings agree.
+- Laying the list out as text, the pins in From and To, the routes that `--routes` shows, the wording
+  of its refusals and the order of its gauges. The printed lists of generated harnesses are compared
+  with a plain model's.
 - That 50,000 empty routes on a board of 2,000 nodes take under a minute, in test/long_routes.py.
 - That a run carries on after a crash, and prints the same list. test/crashes.py kills the real
   Python process during a run of 50,000 wires. test/deaths.py has it die as it starts, is handed the
   layout, loads, measures, looks up a connector and closes, and has its replacement die too. It also
   has each call into the board raise an exception. Both include routes that miss a connector, and
-  test/deaths.py also compares the routes that are found.
+  test/deaths.py also has pins and compares the routes that are found.
 - That a module whose answers fail those checks stops the run with no list. test/wrong_answers.py
   alters the real module to give such answers.
