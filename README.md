@@ -121,7 +121,8 @@ out as text. They take the Python module's answers as they came.
   a 64-bit number, or a cell with a pin is also a name on the board.
 - An empty route gets a length only if exactly one route joins its connectors. Once that route is
   found, the wire's outcome is the one that typing it would give, so long as the module gives the
-  same lengths both ways. A wire is only told that no route joins its connectors if none does.
+  same lengths both ways and no cell with a pin is also a name on the board. A wire is only told that
+  no route joins its connectors if none does.
 - A wire with pins gets the length or the refusal that it would get without them, so long as the
   module says the same of a name each time. The one exception is a cell with a pin that's also a name
   on the board. That wire may be refused instead, and any length that it gets is right for both
