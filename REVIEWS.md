@@ -1,0 +1,38 @@
+# Reviews
+
+## 2027-01-07, after pins were added
+**No bug was found.** All of this was tried on the built program:
+- 160,000 generated wires on 400 boards, against a model written for this review. They had rings,
+  islands, pins, hyphens in names, and typed and empty routes.
+- Odd text in both files: byte-order marks, line endings, control characters, numbers that aren't
+  whole, the largest lengths, a list pasted twice, and files cut short, piped or reached by a link.
+- Size: chains, rings, stars and ladders of 200,000 nodes and a route of 2,000,001 nodes each took
+  under 3 s. 500,000 wires with pins took 14 s and 565 MB.
+- Crashes: nine kinds of signal at random moments, eight kinds of exception, 3,000 deaths in one run,
+  and a closed or full standard error. The list never changed. A module that was altered to close its
+  process's open files hung the run, and NOTES.md says that a hang is waited for.
+
+### For the owner to decide
+Each of these follows the rules as they're written, but can cost a wire with no warning. The worst
+comes first. They use example/board.txt with `connector J1 J1 25` and `connector P2 J2 32` added,
+where a wire from J1 to P2 needs 1510 mm.
+
+1. **A pin with a hyphen in it turns off the check on a typed route.** `W1,20,J1 B1,J1,,P2-V+,32,`
+   is refused for stopping short of P2. With `P2-V-` or `P2-A-1` it's cut to 660 mm, with exit code
+   0, since the connector is then the label `P2-V-` or `P2-A`. The ticket splits at the last hyphen,
+   but also says that a pin may be any text, and `V-` is an ordinary name for one. Should a label be
+   refused if it starts with a name on the board and a hyphen?
+2. **So does any other near miss of a connector's name.** That row is also cut to 660 mm with `p2`,
+   with `P2–A` (an en dash), or with `P - 2` where the layout puts a connector `P-2` at J2. README.md
+   names this gap. Should the run say which cells it took as labels?
+3. **Two ditto marks hide a wire.** In a hand-typed list, a lone `"` opens a quoted cell and the next
+   one closes it, as in any CSV file. With a last column `note`, the rows `W2,20,,J1,,P2,,,"` and
+   `W3,20,,J1,,P2,,,"` list W2 alone, with exit code 0. As gauges, in `W2,",,J1,,P2,,100` and
+   `W3,",,J1,,B1,0,`, they lose W3 and give W2 its 625 mm instead of 1610, under a garbled gauge.
+   Should a cell with a line break be refused, or reported?
+4. **A layout that's cut short is read as it stands.** NOTES.md says this only of the wire list. If
+   the last line is cut to `connector P2 J2 3`, `W1,20,,J1,,P2,,` gets 1480 mm. If that line is lost,
+   P2 is a label, as in 2. Should a layout have to end with a line break?
+
+The open question in NOTES.md still stands. An older list's `P-2` with an empty route is refused as
+"connector P isn't on the board", although the layout places `P-2`. That never gave a wrong length.
