@@ -104,35 +104,39 @@ its allowance. A peg can't share its name with a connector that sits elsewhere. 
 connector would be taken to sit at the peg, and a line that puts it elsewhere is a mistake.
 
 ## What's proved
-The proofs run from the wires as they were read to the list that's handed to the code that lays it
-out as text. They take the Python module's answers as they came.
-- The module is handed the layout file's contents, and each wire's outcome comes from a whole
-  answer about that wire's own route and connectors, however many crashes came between. An empty
-  route is found from one whole list of the board's segments.
+The proofs start once the wire list has been read, and stop before the list is laid out as text.
+They take the Python module's answers as they came. **Which part of a cell is the connector is only
+tested,** and each rule below is about the connector as it was read. For example, `P2-V-` and
+`P2-A-1` aren't read as pins of P2, so a typed route to them isn't checked against P2's node.
+- The module is handed the layout file's contents. Each wire's outcome comes from a whole answer
+  about its own route and connectors, however many crashes came between. An empty route is found
+  from one whole list of the board's segments.
 - Each length in the list is the smallest multiple of 5 mm at or above the sum of that wire's
   segments, both allowances and the loops.
 - Each allowance is the one in the wire's own row, or else the one in that connector's line. A wire
   with neither never gets a length.
-- A typed route never gets a length if the module says that one of its nodes or segments is missing.
-  The refusal names the first missing node, or else the first missing segment.
-- Nor does it get a length unless it ends at each connector that the module says is on the board, one
-  at each end if both are. If no node or segment is missing, that's the reason it's given.
-- Every other wire with a typed route and both allowances gets a length, unless that would overflow
-  a 64-bit number, or a cell with a pin is also a name on the board.
-- An empty route gets a length only if exactly one route joins its connectors. Once that route is
-  found, the wire's outcome is the one that typing it would give, so long as the module gives the
-  same lengths both ways and no cell with a pin is also a name on the board. A wire is only told that
-  no route joins its connectors if none does.
-- A wire with pins gets the length or the refusal that it would get without them, so long as the
-  module says the same of a name each time. The one exception is a cell with a pin that's also a name
-  on the board. That wire may be refused instead, and any length that it gets is right for both
-  meanings.
+- A typed route is refused if one of its nodes or segments is missing. The refusal names the first
+  missing node, or else the first missing segment.
+- If none is missing, it's refused for missing a connector, unless it ends at each one that's on the
+  board. If both are on the board, it needs one at each end.
+- Any other typed route with both allowances gets a length, unless that would overflow a 64-bit
+  number.
+- An empty route gets a length only if exactly one route joins its connectors. A wire is only told
+  that no route joins them if none does.
+- A route that's found gives the same length or refusal as typing it would.
+- A pin changes neither a wire's length nor its refusal.
 - Splitting a cell loses nothing that was typed, and finds a pin just when there's something on each
-  side of the last hyphen. Where the split falls is only tested.
-- Each wire is in the list once: with its length under its own gauge, or among the refused. Within
-  each group they're in the planner's order, and no gauge is listed without a wire.
-- Apart from `--help`, the command prints that list's text once, or nothing. If it's written, the
-  exit code is 0 with no refusals and 1 with some. If it can't be made or written, the code is 2 or 3.
+  side of the last hyphen.
+- Each wire that was read is in the list once: with its length under its own gauge, or among the
+  refused. Within each group they're in the planner's order, and no gauge is listed without a wire.
+- Apart from `--help`, the command prints only that list, and at most once. The exit code is then 0
+  with no refusals and 1 with some. If the list can't be made or written, the code is 2 or 3, and a
+  write that fails may leave part of a list behind.
+
+A cell with a pin that's also a name on the board, such as `P-2`, is an exception. Its wire may be
+refused where these rules would give it a length, but any length that it gets is right for both
+meanings. The rules also take it that the module gives the same answer about a name each time, and
+the same length for a segment either way.
 
 The proofs don't say that a run finishes, or when it may give up. They don't cover exit code 101,
 or the code for a wrong command line.
@@ -142,9 +146,10 @@ route. Each length is a positive whole number, and not a float, a string or a bo
 allowance, though it may be 0. Any other answer is never used. A wrong length that's positive and
 whole can't be told from a right one, and a segment that the module doesn't list can't be noticed.
 
-**Checked on every run:** the segments that were worked out to be on no ring really aren't on one,
-and no segment joins two parts of the board that were taken to be apart. The proofs about empty
-routes start from that check. If it failed, the run would end with exit code 101.
+**Checked on every run:** to find routes, the program first works out which segments are on no ring,
+and which parts of the board aren't joined. That work isn't proved, so it's checked against the
+segments, and the proofs about empty routes rely on the check. If it failed, the run would end with
+exit code 101.
 
 **Only tested:**
 - Reading both files, the Python module's geometry, and src/board.py, which passes it each route.
