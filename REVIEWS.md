@@ -36,3 +36,39 @@ where a wire from J1 to P2 needs 1510 mm.
 
 The open question in NOTES.md still stands. An older list's `P-2` with an empty route is refused as
 "connector P isn't on the board", although the layout places `P-2`. That never gave a wrong length.
+
+## 2027-01-07, a second look
+**No bug was found.** This tried what the review above didn't, on the built program:
+- Crashes: 2,000 runs, eight at once, with 5,618 kills of Python, some runs passing questions and
+  answers of megabytes. Kills while the layout came slowly through a pipe, while the run was
+  suspended, while the list waited for a slow reader, and with signals ignored or blocked. The list
+  never changed. A crash after the program was rebuilt mid-run, with another geometry module, gave
+  exit code 3 and no list. Interrupting a run left no process behind.
+- Surroundings: wrong command lines, an empty environment, odd locales and paths, the program linked
+  or renamed, a stray formgeom.py in the working folder, a full disk, and limits on memory and files.
+  `ulimit -f 100` gives exit code 101 and "too many open files", before anything is measured.
+- Spreadsheets' files: UTF-16, Windows-1252, semicolons, inch marks, 16,000 columns and a million
+  blank rows. Each was read rightly or rejected.
+- Size: `--routes` for 50,000 wires on 2,000 nodes took 8 s and 673 MB. 100,000 gauges, 200,000
+  refusals, 100,000 islands and a grid of 160,000 nodes each took under 4 s.
+
+### For the owner to decide
+These also follow the rules as they're written. The first two use the same board as above.
+
+5. **A near miss of a hyphenated name can become a pin of another connector.** Add
+   `connector J1-A J2 40` and `connector P3 J3 40`. `W1,20,,J1-A-1,,P3,,` gets 1335 mm, and a bare
+   `J1-A` is refused for having two meanings. But `J1 - A` or `J1-a` is cut to 1070 mm, with exit code
+   0, as a pin of J1. Unlike 2, this hits an empty route, where a mistyped name is otherwise refused.
+   Should a layout be rejected if one connector's name reads as a pin of another?
+6. **A comma in `loops` can drop most of a loop.** With a last column `note`, a hand-typed
+   `W1,20,,J1,,P2,,1,200` that leaves out its note gets 1510 mm, where a loop of 1200 needs 2710.
+   With headings that end in a comma, `W1,20,,J1,,P2,,100,50` gets 1610 and not 1660. Both exit with
+   0. Should a filled cell under an empty heading be a mistake? That would catch only the second.
+7. **The module can hang by itself when it runs out of memory.** NOTES.md says that a hang is waited
+   for, and this one needs no altered module. Take a chain of 300,000 nodes (`node N7 7 0`,
+   `segment N7 N8` and so on) and the row `W,20,,N0,0,N299999,0,`, which takes 5 s with no limit.
+   Under `ulimit -d 140000` the run ends with exit code 3, as it should. Under `ulimit -d 160000` or
+   `180000` it was still going after 90 s, and under `STET_FOREIGN_MB=180` after five minutes. Python
+   spins on one core and nothing says why. `formgeom.load` does the same in plain Python 3.11. No
+   wrong list was printed, and the board is far larger than a real one. Should a question have a time
+   limit?
