@@ -738,6 +738,34 @@ test "a mistake in either file leaves no list" with scenarios {
   })
 }
 
+fn with_wire_list(text: Str, scene: fn()) {
+  scenarios.run(main, autostart: false, files: [("board", pin_board), ("wires", text)], scene)
+}
+
+const hidden_row = "7 or more commas and a line break are in quotes, which could hide a row"
+
+test "ditto marks that would hide a wire leave no list" with scenarios {
+  notes = """
+    wire,gauge,route,from,from_allowance,to,to_allowance,loops,note
+    W1,20,,J1,,P2,,,twist
+    W2,20,,J1,,P2,,,"
+    W3,20,,J1,,P2,,,"
+
+    """
+  gauges = """
+    W1,20,,J1,,P2,,
+    W4,20,,J1,,P2,,50
+    W2,",,J1,,P2,,100
+    W3,",,J1,,B1,0,
+
+    """
+  with_wire_list(notes, () => {
+    expect run_command("board wires") == rejection("wires: line 3: {hidden_row}")
+    write_file("wires", heading + gauges)
+    expect run_command("board wires") == rejection("wires: line 4: {hidden_row}")
+  })
+}
+
 test "a mistake in a connector's line leaves no list" with scenarios {
   with_board(placed_board + "connector P2 J2 32\n", "W1,20,J1 B1 J2,J1,25,J2,32,\n", () => {
     expect run_command("board wires")
