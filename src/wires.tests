@@ -206,6 +206,53 @@ test "every wire is read back, whatever the other columns and their order" (
   expect parse(text) == listed
 }
 
+// A row as it's typed by hand, with no thought for what a quote means in CSV.
+fn typed_row(name: Str, others: Int, is_ditto: fn(Int) -> Bool) -> List<Text> {
+  var cells: List<Text> = [name, "20", "A B", "J1", "25", "J2", "0", "100"]
+  cells.grow_by(others, "red")
+  List.filled_by(cells.size, column => if is_ditto(column) { "\"" } else { cells[column] })
+}
+
+fn expect_all_or_none(text: Str, names: [Text]) {
+  wires = parse(text) catch _ { return }
+  expect (text, wires.map(wire => wire.name)) == (text, names)
+}
+
+type Column = Int where 0 <= it <= 10
+type OtherCount = Int where 0 <= it <= 3
+
+test "a list with ditto marks anywhere gives every wire, or is rejected" (
+  dittos: List<List<Column>>,
+  others: OtherCount,
+  seed: u32,
+) {
+  line_end = each("\n", "\r\n")
+  titles = heading.trim().split(',').map(name => copy name) + List.filled(others, copy "note")
+  var order = List.filled_by(titles.size, column => column), rng = random.new(seed)
+  rng.shuffle(edit order)
+
+  names = List.filled_by(dittos.size, number => "W{number}")
+  var rows: List<List<Text>> = [titles]
+  for at, name in names {
+    rows.push(typed_row(name, others, column => dittos[at].has(column)))
+  }
+
+  lines = rows.map(cells => order.map(column => cells[column]).join(","))
+  expect_all_or_none(lines.join(line_end), names)
+}
+
+test "every way to put ditto marks in two rows gives both wires, or is rejected" {
+  for first in 0..256 {
+    for second in 0..256 {
+      rows = [
+        typed_row("W1", 0, column => ((first >> column) & 1) == 1),
+        typed_row("W2", 0, column => ((second >> column) & 1) == 1),
+      ]
+      expect_all_or_none(heading + rows.map(cells => cells.join(",")).join("\n"), ["W1", "W2"])
+    }
+  }
+}
+
 test "a no-break space is dropped like any other" {
   expect parse(heading + "W1,20 AWG\u{a0},A\u{a0}B C\u{a0},J1,25,J2,0,100+50\n") == [first_wire]
   expect complaint(heading + "W1,20,A B,J1,1,J2,1,\nW1\u{a0},20,A B,J1,1,J2,1,\n")
