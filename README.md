@@ -55,6 +55,10 @@ a comment.
 | `from_allowance`, `to_allowance` | Each connector's backshell allowance, which may be 0. If it's empty, the connector's line gives it |
 | `loops` | Its service loops, such as `100` or `100+50`. It's empty if there are none |
 
+**Don't use ditto marks.** In CSV, a `"` opens a cell that runs to the next one, and could hide a row.
+So a cell that holds a line break and seven or more commas is a mistake, in any column. The message
+gives the line where its row starts.
+
 ## Connectors and their allowances
 A connector sits at the node that its line gives, and several may share a node. One with exactly the
 name of a node sits at that node, and needs a line only to give its allowance. Any other is only a

@@ -59,6 +59,9 @@ const columns: List<Text> = [
   "wire", "gauge", "route", "from", "from_allowance", "to", "to_allowance", "loops",
 ]
 
+// The fewest commas that a row can have.
+const row_commas = columns.size - 1
+
 type Row { line: Int, headings: [Text], cells: [Text] } where cells.size == headings.size
 
 pub fn parse(text: Str) -> List<Wire> {
@@ -94,10 +97,20 @@ fn read_rows(text: Str) -> List<Wire> {
 // A spreadsheet saves a blank row as a line of commas, which the reader doesn't skip.
 fn next_filled_row(edit rows: csv.Reader) -> Bool {
   while rows.next() {
+    if rows.row.any(cell => could_hide_a_row(cell)) {
+      reason = "{row_commas} or more commas and a line break are in quotes, which could hide a row"
+      fail BadWireList { line: rows.line, reason }
+    }
+
     if not rows.row.all(cell => cell.is_blank()) { return true }
   }
 
   false
+}
+
+// A ditto mark opens a quoted cell, which takes in all that's typed up to the next one.
+fn could_hide_a_row(quoted: Str) -> Bool {
+  quoted.bytes.any(byte => byte is '\n' | '\r') and quoted.count(",") >= row_commas
 }
 
 fn read_headings(edit rows: csv.Reader) -> List<Text> {

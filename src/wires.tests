@@ -139,6 +139,20 @@ test "a stray quote or line ending can't swallow a wire" {
   expect parse(rows.join(line_end)) fails BadWireList { .. }
 }
 
+const hidden_row = "7 or more commas and a line break are in quotes, which could hide a row"
+
+test "a cell with a line break and seven commas is a mistake, on the line where its row starts" {
+  line_break = each("\n", "\r\n", "\r")
+  start = heading.trim() + ",note\n\nW1,20,\"A\nB\",J1,1,J2,1,,"
+  expect complaint("{start}\"a,b,c,d,{line_break}e,f,g,h\"") == "3: {hidden_row}"
+  expect complaint("{start}\"a,b,c,d,{line_break}e,f,g\"") == "nothing"
+  expect complaint("{start}\"a,b,c,d,e,f,g,h\"") == "nothing"
+}
+
+test "a heading can't hide a row either" {
+  expect complaint(heading.trim() + ",\"\nW1,20,A B,J1,1,J2,1,,\"\n") == "1: {hidden_row}"
+}
+
 // Any connector may have a pin. One with a hyphen needs a pin, or it would be read as having one.
 fn listable_end(end: End) -> End {
   has_pin = not end.pin_suffix.is_empty() or end.connector.contains("-")
@@ -185,6 +199,10 @@ table OtherColumn | title: Str {
   untitled        | ""
 }
 
+fn has_room_for_a_row(text: Str) -> Bool {
+  text.bytes.count(byte => byte == ',') >= 7 and (text.has('\n') or text.has('\r'))
+}
+
 test "every wire is read back, whatever the other columns and their order" (
   drawn: List<Wire>,
   others: List<(OtherColumn, Text)>,
@@ -198,8 +216,15 @@ test "every wire is read back, whatever the other columns and their order" (
   var text = line_of(titles, order)
   var listed = List<Wire>()
   for number, wire in drawn {
+    cells = cells_of(listable(number, wire)) + others.map(other => other.1)
+    row = line_of(cells, order)
+    if cells.any(cell => has_room_for_a_row(cell)) {
+      expect complaint(text + row).starts_with("{text.count("\n") + 1}: ")
+      continue
+    }
+
     listed.push(listable(number, wire))
-    text.add(line_of(cells_of(listed[number]) + others.map(other => other.1), order))
+    text.add(row)
     if rng.below(4) == 0 { text.add(",".repeat(titles.size - 1) + "\n\n") }
   }
 
