@@ -6,6 +6,11 @@
    allowance empty is now refused until the cell gets a pin, as in `P-2-1`. Such a wire is also
    refused wherever its length could be wrong for connector `P-2`, since rules 1, 4, 8 and 9 outrank
    that ticket. This is the one exception to rule 11.
+2. Is it right to count the cells between several pairs of ditto marks as one? The rows
+   `W2,",",",,P2,,` and `W3,20,",J1,,P2,,` hide W3 in a cell with only six commas. The ticket says
+   that such a cell is read as before, but also that no wire is lost (rule 5). So the file is
+   rejected if a row's cells that both begin and end with a comma or a line break, spaces aside, hold
+   a line break and seven commas between them.
 
 ## What must always hold
 1. No wire is cut short. Its cut length is at least its segments, both allowances and its loops.

@@ -57,7 +57,8 @@ a comment.
 
 **Don't use ditto marks.** In CSV, a `"` opens a cell that runs to the next one, and could hide a row.
 So a cell that holds a line break and seven or more commas is a mistake, in any column. The message
-gives the line where its row starts.
+gives the line where its row starts. The cells between several pairs of marks in a row count as one.
+A row that's typed with too few cells can still be hidden, since it may have fewer commas.
 
 ## Connectors and their allowances
 A connector sits at the node that its line gives, and several may share a node. One with exactly the

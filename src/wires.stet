@@ -97,7 +97,7 @@ fn read_rows(text: Str) -> List<Wire> {
 // A spreadsheet saves a blank row as a line of commas, which the reader doesn't skip.
 fn next_filled_row(edit rows: csv.Reader) -> Bool {
   while rows.next() {
-    if rows.row.any(cell => could_hide_a_row(cell)) {
+    if could_hide_a_row(rows.row) {
       reason = "{row_commas} or more commas and a line break are in quotes, which could hide a row"
       fail BadWireList { line: rows.line, reason }
     }
@@ -108,9 +108,21 @@ fn next_filled_row(edit rows: csv.Reader) -> Bool {
   false
 }
 
-// A ditto mark opens a quoted cell, which takes in all that's typed up to the next one.
-fn could_hide_a_row(quoted: Str) -> Bool {
-  quoted.bytes.any(byte => byte is '\n' | '\r') and quoted.count(",") >= row_commas
+// A ditto mark opens a quoted cell, which takes in all that's typed up to the next one. With more
+// than one pair of marks, a hidden row's commas are shared between their cells.
+fn could_hide_a_row(cells: [Text]) -> Bool {
+  cells.any(cell => has_room_for_a_row(cell))
+    or has_room_for_a_row(cells.filter(cell => is_between_dittos(cell)).join(""))
+}
+
+fn has_room_for_a_row(text: Str) -> Bool {
+  (text.has('\n') or text.has('\r')) and text.count(",") >= row_commas
+}
+
+// A ditto mark is typed as a cell of its own, so there's a comma or a line break on each side.
+fn is_between_dittos(cell: Str) -> Bool {
+  text = unicode.trim_where(cell, char => char.is_space() and char is not '\n' | '\r')
+  [text.bytes.first(), text.bytes.last()].all(edge => edge is some(',' | '\n' | '\r'))
 }
 
 fn read_headings(edit rows: csv.Reader) -> List<Text> {

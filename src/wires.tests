@@ -149,6 +149,16 @@ test "a cell with a line break and seven commas is a mistake, on the line where 
   expect complaint("{start}\"a,b,c,d,e,f,g,h\"") == "nothing"
 }
 
+test "the cells between several pairs of ditto marks count as one" {
+  mark = each("\"", "\" ")
+  expect complaint(heading + "W1,{mark},\",{mark},,P2,,\nW2,20,\",J1,,P2,,\n") == "2: {hidden_row}"
+}
+
+test "other cells' commas aren't added up" {
+  row = "W1,\"20, red\",\"A\nB\",J1,1,J2,1,,\"a,b,c,d,e,f,\n\""
+  expect complaint(heading.trim() + ",note,with\n{row},\",a,b,c,d,e,f,g,\"") == "nothing"
+}
+
 test "a heading can't hide a row either" {
   expect complaint(heading.trim() + ",\"\nW1,20,A B,J1,1,J2,1,,\"\n") == "1: {hidden_row}"
 }
@@ -199,8 +209,17 @@ table OtherColumn | title: Str {
   untitled        | ""
 }
 
-fn has_room_for_a_row(text: Str) -> Bool {
-  text.bytes.count(byte => byte == ',') >= 7 and (text.has('\n') or text.has('\r'))
+fn model_hides_a_row(cells: [Text]) -> Bool {
+  var suspects = copy cells, dittoed = ""
+  for cell in cells {
+    marks = cell.replace("\r", ",").replace("\n", ",")
+    if unicode.trim(marks).starts_with(",") and unicode.trim(marks).ends_with(",") {
+      dittoed.add(cell)
+    }
+  }
+
+  suspects.push(dittoed)
+  suspects.any(text => text.split(',').count() > 7 and text.replace("\r", "\n").contains("\n"))
 }
 
 test "every wire is read back, whatever the other columns and their order" (
@@ -218,7 +237,7 @@ test "every wire is read back, whatever the other columns and their order" (
   for number, wire in drawn {
     cells = cells_of(listable(number, wire)) + others.map(other => other.1)
     row = line_of(cells, order)
-    if cells.any(cell => has_room_for_a_row(cell)) {
+    if model_hides_a_row(cells) {
       expect complaint(text + row).starts_with("{text.count("\n") + 1}: ")
       continue
     }
