@@ -766,6 +766,13 @@ test "ditto marks that would hide a wire leave no list" with scenarios {
   })
 }
 
+test "a comma that spills a loop past the last heading leaves no list" with scenarios {
+  with_wire_list(heading.trim() + ",\nW1,20,,J1,,P2,,,\nW2,20,,J1,,P2,,100,50\n", () => {
+    expect run_command("board wires")
+      == rejection("wires: line 3: there's a filled cell to the right of the last heading")
+  })
+}
+
 test "a mistake in a connector's line leaves no list" with scenarios {
   with_board(placed_board + "connector P2 J2 32\n", "W1,20,J1 B1 J2,J1,25,J2,32,\n", () => {
     expect run_command("board wires")
