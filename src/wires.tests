@@ -297,6 +297,29 @@ test "every way to put ditto marks in two rows gives both wires, or is rejected"
   }
 }
 
+// Every cell is a number, which suits any column, so only its place can show that it has slipped.
+test "stray commas in a full row never give a wire, however the headings and the row end" (
+  strays: List<Column>,
+  untitled: List<Spaces>,
+  seed: u32,
+) {
+  var titles = heading.trim().split(',').map(name => copy name), rng = random.new(seed)
+  rng.shuffle(edit titles)
+
+  var cells = List.filled(titles.size, copy "1")
+  for column in strays { cells[column % titles.size].add(",200") }
+
+  headings = (titles + untitled.map(count => " ".repeat(count))).join(",")
+  for padding in 0..=untitled.size {
+    text = "{headings}\n{cells.join(",")}{",".repeat(padding)}"
+    if strays.is_empty() and padding == untitled.size {
+      expect parse(text).size == 1
+    } else {
+      expect parse(text) fails BadWireList { line: 2, .. }
+    }
+  }
+}
+
 test "a no-break space is dropped like any other" {
   expect parse(heading + "W1,20 AWG\u{a0},A\u{a0}B C\u{a0},J1,25,J2,0,100+50\n") == [first_wire]
   expect complaint(heading + "W1,20,A B,J1,1,J2,1,\nW1\u{a0},20,A B,J1,1,J2,1,\n")
