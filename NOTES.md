@@ -47,6 +47,8 @@
   else the first segment or connector that doesn't fit the board.
 - A mistake in the wire list's format rejects the whole file, and the first one is reported.
 - A line break is an LF or a CR, and the headings are checked for a hidden row like any other row.
+- A heading, or a cell to the right of the last one, isn't filled if it holds only spaces, even
+  zero-width ones.
 - A route or an allowance that holds only spaces is empty.
 - A pin is what follows the last hyphen of a `from` or `to` cell, unless there's nothing on one side
   of it. Spaces before that hyphen aren't part of the connector, so `J1 - 3` goes by `J1`.

@@ -55,6 +55,11 @@ a comment.
 | `from_allowance`, `to_allowance` | Each connector's backshell allowance, which may be 0. If it's empty, the connector's line gives it |
 | `loops` | Its service loops, such as `100` or `100+50`. It's empty if there are none |
 
+**Join loops with `+`, and put no comma in a number.** A filled cell to the right of the last filled
+heading is a mistake. But a stray comma that spills into a column with a heading goes unnoticed, as
+does one that spills into an untitled column between two headings. With a last column `note`,
+`W1,20,,J1,,P2,,1,200` has a loop of 1 mm.
+
 **Don't use ditto marks.** In CSV, a `"` opens a cell that runs to the next one, and could hide a row.
 So a cell that holds a line break and seven or more commas is a mistake, in any column. The message
 gives the line where its row starts. The cells between several pairs of marks in a row count as one.

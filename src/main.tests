@@ -773,6 +773,24 @@ test "a comma that spills a loop past the last heading leaves no list" with scen
   })
 }
 
+test "other commas, line breaks and untitled columns are still read" with scenarios {
+  text = ",{heading.trim()},note,\n"
+    + "1,W1,20,,J1,,P2,,,\"twist with W2, W3, W4,\nW5, W6, W7, W8\",\n"
+    + "2,W2,20,,J1,,P2,,100+50,\"a,b,c,d,e,f,g,h\", \n"
+    + "3,W3,20,\"J1 B1\nJ2\",J1,,P2,,1,200,\n"
+  with_wire_list(text, () => {
+    stdout = """
+      Gauge 20: 3 wires
+      Wire  Cut mm  From  To
+      W1      1510  J1    P2
+      W2      1660  J1    P2
+      W3      1510  J1    P2
+
+      """
+    expect run_command("board wires") == CommandResult { stdout }
+  })
+}
+
 test "a mistake in a connector's line leaves no list" with scenarios {
   with_board(placed_board + "connector P2 J2 32\n", "W1,20,J1 B1 J2,J1,25,J2,32,\n", () => {
     expect run_command("board wires")

@@ -74,6 +74,8 @@ fn read_rows(text: Str) -> List<Wire> {
   // csv.named_reader would refuse any repeated heading, even that of a column that's ignored.
   var rows = csv.reader(text, ',')
   headings = read_headings(edit rows)
+  last_heading = headings.find_last_where(heading => not heading.is_blank())
+    else panic("the heading has every column")
 
   var wires = List<Wire>(), first_lines = Map<Text, Int>()
   while next_filled_row(edit rows) {
@@ -82,6 +84,10 @@ fn read_rows(text: Str) -> List<Wire> {
     }
 
     row = Row { line: rows.line, headings, cells: rows.row }
+    if row.cells[last_heading + 1..].any(cell => not cell.is_blank()) {
+      fail mistake(row, "there's a filled cell to the right of the last heading")
+    }
+
     wire = read_wire(row)
     if first_lines.get(wire.name) is some(line) {
       fail mistake(row, "wire {wire.name} is already on line {line}")

@@ -163,6 +163,16 @@ test "a heading can't hide a row either" {
   expect complaint(heading.trim() + ",\"\nW1,20,A B,J1,1,J2,1,,\"\n") == "1: {hidden_row}"
 }
 
+const spilled_cell = "there's a filled cell to the right of the last heading"
+
+test "only spaces may be to the right of the last heading" {
+  blank = each("", " ", "\u{a0}", "\u{200b}")
+  start = ",{heading.trim()},,note,{blank},{blank}\n1,W1,20,A B,J1,1,J2,1,,a,b"
+  expect complaint("{start},{blank},{blank}") == "nothing"
+  expect complaint("{start},c,{blank}") == "2: {spilled_cell}"
+  expect complaint("{start},{blank},0") == "2: {spilled_cell}"
+}
+
 // Any connector may have a pin. One with a hyphen needs a pin, or it would be read as having one.
 fn listable_end(end: End) -> End {
   has_pin = not end.pin_suffix.is_empty() or end.connector.contains("-")
@@ -235,15 +245,23 @@ test "every wire is read back, whatever the other columns and their order" (
   var text = line_of(titles, order)
   var listed = List<Wire>()
   for number, wire in drawn {
-    cells = cells_of(listable(number, wire)) + others.map(other => other.1)
-    row = line_of(cells, order)
+    var cells = cells_of(listable(number, wire)) + others.map(other => other.1)
+    line = text.count("\n") + 1
     if model_hides_a_row(cells) {
-      expect complaint(text + row).starts_with("{text.count("\n") + 1}: ")
+      expect complaint(text + line_of(cells, order)) == "{line}: {hidden_row}"
       continue
     }
 
+    // The wire is only read once the cells to the right of the last heading are emptied.
+    for column in reverse order {
+      if not titles[column].is_empty() { break }
+      if cells[column].is_blank() { continue }
+      expect complaint(text + line_of(cells, order)) == "{line}: {spilled_cell}"
+      cells[column] = ""
+    }
+
     listed.push(listable(number, wire))
-    text.add(row)
+    text.add(line_of(cells, order))
     if rng.below(4) == 0 { text.add(",".repeat(titles.size - 1) + "\n\n") }
   }
 
