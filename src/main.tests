@@ -704,6 +704,139 @@ test "a cell that could mean two connectors is only cut if it makes no differenc
   })
 }
 
+test "a pin may be empty or have hyphens" with scenarios {
+  rows = """
+    W1,20,J1 B1,J1,,P2-V-,32,
+    W2,20,J1 B1,J1,,P2-SH-1,32,
+    W3,20,J1 B1,J1,,P2-,32,
+    W4,20,,J1--12V,,P2-V-,,
+    W5,20,J2 B1 J1,J1 - 3 - 4,,P2-SH-1,,100
+    W6,20,J1 B1,J1,,P20-V-,32,
+    W7,20,,J1,,S1-2-3,6,
+    """
+  with_board(pin_board, rows, () => {
+    stdout = """
+      Gauge 20: 3 wires
+      Wire  Cut mm  From        To
+      W4      1510  J1--12V     P2-V-
+      W5      1610  J1 - 3 - 4  P2-SH-1
+      W6       660  J1          P20-V-
+
+      Refused: 4 wires
+      W1  the route runs from J1 to B1, not from J1 to P2
+      W2  the route runs from J1 to B1, not from J1 to P2
+      W3  the route runs from J1 to B1, not from J1 to P2
+      W7  connector S1-2 isn't on the board
+
+      """
+    expect run_command("board wires")
+      == CommandResult { exit_code: 1, stdout, stderr: "cutlist: refused 4 wires\n" }
+  })
+}
+
+test "a name with a hyphen needs no pin" with scenarios {
+  board = pin_board + """
+    connector TB-1 J3 15
+    node J-4 600 -250
+    segment B1 J-4
+    """
+  rows = """
+    W1,20,,J1,,TB-1,,
+    W2,20,J1 B1 J3,J1,,TB-1,,
+    W3,20,,TB - 1,,P2-A,,
+    W4,20,,J1,,TB-1-V-,,
+    W5,20,,J1,,J-4,18,
+    W6,20,J1 B1,J1,,TB - 1,15,
+    W7,20,,J1,,J-4,,
+    W8,20,,J1,,TB-12,15,
+    """
+  with_board(board, rows, () => {
+    stdout = """
+      Gauge 20: 5 wires
+      Wire  Cut mm  From    To       Route
+      W1      1045  J1      TB-1     J1 B1 J3
+      W2      1045  J1      TB-1     J1 B1 J3
+      W3      1305  TB - 1  P2-A     J3 B1 J2
+      W4      1045  J1      TB-1-V-  J1 B1 J3
+      W5       895  J1      J-4      J1 B1 J-4
+
+      Refused: 3 wires
+      W6  the route runs from J1 to B1, not from J1 to TB-1
+      W7  connector J-4 has no allowance
+      W8  connector TB isn't on the board
+
+      """
+    expect run_command("--routes board wires")
+      == CommandResult { exit_code: 1, stdout, stderr: "cutlist: refused 3 wires\n" }
+  })
+}
+
+test "a cell that means two nodes is refused first, however it's spaced" with scenarios {
+  board = pin_board + """
+    connector J1-A J2 40
+    connector P3 J3 40
+    connector P3-B J2 40
+    """
+  rows = """
+    W1,20,,J1 - A,,P3,,
+    W2,20,J2 B1 J3,J1-A,,P3,,
+    W3,20,J2 X9,P3-B,,J1-A,,
+    W4,20,,J1-A-1,,P3,,
+    W5,20,,J1 - A - 1,,P3,,
+    W6,20,,J1-a,,P3,,
+    """
+  with_board(board, rows, () => {
+    stdout = """
+      Gauge 20: 3 wires
+      Wire  Cut mm  From        To
+      W4      1335  J1-A-1      P3
+      W5      1335  J1 - A - 1  P3
+      W6      1070  J1-a        P3
+
+      Refused: 3 wires
+      W1  J1-A is both a name on the board and a pin of J1
+      W2  J1-A is both a name on the board and a pin of J1
+      W3  P3-B is both a name on the board and a pin of P3
+
+      """
+    expect run_command("board wires")
+      == CommandResult { exit_code: 1, stdout, stderr: "cutlist: refused 3 wires\n" }
+  })
+}
+
+test "a cell that means two allowances is only refused if the wire needs one" with scenarios {
+  board = pin_board + """
+    connector P2-A J2 32
+    connector P2-B J2 60
+    connector J3-A J3 40
+    """
+  rows = """
+    W1,20,,J1,,P2-A,,
+    W2,20,,J1,,P2-B,,
+    W3,20,,J1,,P2-B,60,
+    W4,20,,J1,,P2-B-1,,
+    W5,20,,J1,,J3-A,,
+    W6,20,J1 B1,J1,,P2-A,,
+    """
+  with_board(board, rows, () => {
+    stdout = """
+      Gauge 20: 4 wires
+      Wire  Cut mm  From  To
+      W1      1510  J1    P2-A
+      W3      1535  J1    P2-B
+      W4      1535  J1    P2-B-1
+      W5      1070  J1    J3-A
+
+      Refused: 2 wires
+      W2  P2-B is both a name on the board and a pin of P2
+      W6  the route runs from J1 to B1, not from J1 to P2-A
+
+      """
+    expect run_command("board wires")
+      == CommandResult { exit_code: 1, stdout, stderr: "cutlist: refused 2 wires\n" }
+  })
+}
+
 // Unicode's white space, apart from the two characters that end a line.
 const spaces = "\t\u{b}\u{c} \u{85}\u{a0}\u{1680}\u{2000}\u{2001}\u{2002}\u{2003}\u{2004}\u{2005}"
   + "\u{2006}\u{2007}\u{2008}\u{2009}\u{200a}\u{2028}\u{2029}\u{202f}\u{205f}\u{3000}"
