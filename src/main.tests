@@ -1,4 +1,5 @@
 // These tests run the real main and the real Python module, with files on a simulated machine.
+import unicode
 import server/scenarios { CommandResult, run_command, start_command, write_file }
 
 // A-B is 500 mm, B-C is 201 mm and B-D is 2 mm. D, E and F make a ring, and no segment reaches G.
@@ -23,6 +24,9 @@ const layout = """
   connector A-1 C 32
   connector P-1 C 32
   connector P-2 C 0
+  connector B-1 B 5
+  connector A-1-1 A 21
+  connector P-2-1 C 0
   """
 
 const heading = "wire,gauge,route,from,from_allowance,to,to_allowance,loops\n"
@@ -837,6 +841,59 @@ test "a cell that means two allowances is only refused if the wire needs one" wi
   })
 }
 
+// What comes between the hyphens of a name or a pin.
+table Part | text: Str {
+  letters  | "TB"
+  digit    | "1"
+  accented | "Ø"
+  empty    | ""
+}
+
+table Hyphen | text: Str {
+  tight      | "-"
+  spaced     | " - "
+  before     | "\u{a0}-"
+  after      | "-\u{2003} "
+}
+
+test "a cell that only one name fits means that connector, whatever its hyphens and pin" (
+  first: Part,
+  rest: List<(Hyphen, Part)>,
+  pin: List<(Hyphen, Part)>,
+  is_node: Bool,
+) with scenarios {
+  name = first.text + rest.map(((_, part)) => "-{part.text}").join("")
+  if name.is_empty() { return }
+
+  cell = first.text + (rest + pin).map(((hyphen, part)) => "{hyphen.text}{part.text}").join("")
+  (board, node) = if is_node {
+    (example_board.replace("J2", name), name)
+  } else {
+    (example_board + "connector {name} J2 0", "J2")
+  }
+
+  rows = """
+    W1,20,,J1,25,{cell},32,
+    W2,20,{node} B1 J1,{cell},32,J1,25,
+    W3,20,J1 B1,J1,25,{cell},32,
+    W4,20,J1 B1,{cell},32,J1,25,
+    """
+  typed = unicode.trim(cell)
+  with_board(board, rows, () => {
+    expect single_spaced(run_command("board wires").stdout) == single_spaced("""
+      Gauge 20: 2 wires
+      Wire  Cut mm  From    To
+      W1      1510  J1      {typed}
+      W2      1510  {typed}  J1
+
+      Refused: 2 wires
+      W3  the route runs from J1 to B1, not from J1 to {name}
+      W4  the route runs from J1 to B1, not from {name} to J1
+
+      """)
+  })
+}
+
 // Unicode's white space, apart from the two characters that end a line.
 const spaces = "\t\u{b}\u{c} \u{85}\u{a0}\u{1680}\u{2000}\u{2001}\u{2002}\u{2003}\u{2004}\u{2005}"
   + "\u{2006}\u{2007}\u{2008}\u{2009}\u{200a}\u{2028}\u{2029}\u{202f}\u{205f}\u{3000}"
@@ -989,18 +1046,65 @@ table Name | node: Node? | allowance: Int? {
 // Few routes end at a node that's drawn by itself, so a connector may take its name from an end.
 type Connector = first_node | last_node | named(Name)
 
+// What's typed after a name. With some of these, a longer name in the layout fits too.
 table Pin | suffix: Str {
   no_pin  | ""
   one     | "-1"
   two     | "-2"
   word    | "-shield 2"
+  empty   | "-"
+  minus   | "-V-"
+  spaced  | " - 1"
+  one_one | "-1-1"
+  two_one | "-2 -1"
 }
 
-// Where a whole cell is also in the layout, the connector whose line says the same as the cell's.
-table model_namesake(connector: Name, pin: Pin) -> Name? {
-  :x or :a or :p | :one => :p
-  :p             | :two => :q
-  _              | _    => none
+data ModelConnector { name: Text, node: Node? = none, allowance: Int? = none }
+
+const hyphenated: List<ModelConnector> = [
+  ModelConnector { name: "X-1", node: :c, allowance: 32 },
+  ModelConnector { name: "A-1", node: :c, allowance: 32 },
+  ModelConnector { name: "P-1", node: :c, allowance: 32 },
+  ModelConnector { name: "P-2", node: :c, allowance: 0 },
+  ModelConnector { name: "B-1", node: :b, allowance: 5 },
+  ModelConnector { name: "A-1-1", node: :a, allowance: 21 },
+  ModelConnector { name: "P-2-1", node: :c, allowance: 0 },
+]
+
+fn parts_of(text: Str) -> List<Text> { text.split('-').map(part => copy part.trim()) }
+
+// The names in the layout that fit a cell, longest first.
+fn model_fits(cell: Str) -> List<ModelConnector> {
+  plain = Name.all.map(name => {
+    ModelConnector { name: name.label(), node: name.node, allowance: name.allowance }
+  })
+
+  parts = parts_of(cell)
+  (plain.filter(connector => connector.node is not none) + hyphenated)
+    .filter(
+      connector => parts.first_items(connector.name.count("-") + 1).join("-") == connector.name
+    )
+    .sorted_by(connector => -connector.name.size)
+}
+
+fn model_connector(cell: Str) -> ModelConnector {
+  if model_fits(cell).first() is some(longest) { return longest }
+
+  (before, pin) = cell.cut_last('-')
+  ModelConnector { name: if pin is none or pin == "" { cell } else { before.trim() } }
+}
+
+fn model_two_meanings(cell: Str, typed: u8?) -> Text? {
+  [longest, next, ..] = model_fits(cell) else return none
+  if parts_of(longest.name) != parts_of(cell) { return none }
+
+  both_have_lines = longest.allowance is not none and next.allowance is not none
+  if longest.node != next.node
+      or (typed is none and both_have_lines and longest.allowance != next.allowance) {
+    return "{longest.name} is both a name on the board and a pin of {next.name}"
+  }
+
+  none
 }
 
 data Planned {
@@ -1046,11 +1150,6 @@ fn route_of(wire: Planned) -> List<Node> {
   route
 }
 
-fn connectors_of(wire: Planned) -> (Name, Name) {
-  route = route_of(wire)
-  (name_of(wire.connectors.0, route), name_of(wire.connectors.1, route))
-}
-
 fn name_of(connector: Connector, route: [Node]) -> Name {
   match connector {
     :first_node => named_after(route[0])
@@ -1064,11 +1163,18 @@ fn named_after(node: Node) -> Name { Name.from_name(node.name) else panic("each 
 fn Name.label(self) -> Text { @name.upper_ascii() }
 
 fn cells_of(wire: Planned) -> (Text, Text) {
-  (from, to) = connectors_of(wire)
+  route = route_of(wire)
+  from = name_of(wire.connectors.0, route)
+  to = name_of(wire.connectors.1, route)
   (from.label() + wire.pins.0.suffix, to.label() + wire.pins.1.suffix)
 }
 
-fn model_places(connector: Name) -> List<Node> {
+fn connectors_of(wire: Planned) -> (ModelConnector, ModelConnector) {
+  (from, to) = cells_of(wire)
+  (model_connector(from), model_connector(to))
+}
+
+fn model_places(connector: ModelConnector) -> List<Node> {
   if connector.node is some(node) { [node] } else { [:a, :b, :c, :d, :e, :f, :g] }
 }
 
@@ -1084,43 +1190,22 @@ fn model_routes(so_far: [Node], end: Node) -> List<List<Node>> {
     .flat_map(node => model_routes(so_far + [node], end))
 }
 
-// The spec's rule, worked out the slow way. Pins only matter where a whole cell is in the layout.
+// The spec's rule, worked out the slow way.
 fn model_outcome(wire: Planned) -> ModelOutcome {
-  outcome = model_without_pins(wire)
-  :cut(_, route) = outcome else return outcome
-
-  (from, to) = connectors_of(wire)
   cells = cells_of(wire)
-  whole = (model_namesake(from, wire.pins.0), model_namesake(to, wire.pins.1))
-  if not wire.is_left_empty and not model_ends_at(route, whole.0 else from, whole.1 else to) {
-    from_name = if whole.0 is none { from.label() } else { cells.0 }
-    to_name = if whole.1 is none { to.label() } else { cells.1 }
-    return model_wrong_ends(route, from_name, to_name)
+  for (cell, typed) in [(cells.0, wire.allowances.0), (cells.1, wire.allowances.1)] {
+    if model_two_meanings(cell, typed) is some(reason) { return :refused(reason) }
   }
 
-  ends = [(cells.0, from, whole.0, wire.allowances.0), (cells.1, to, whole.1, wire.allowances.1)]
-  for (cell, connector, namesake, typed) in ends {
-    other = namesake else continue
-    is_same =
-      connector.node == other.node and (typed is not none or connector.allowance == other.allowance)
-    if connector.node is not none and not is_same {
-      return :refused("{cell} is both a name on the board and a pin of {connector.label()}")
-    }
-  }
-
-  outcome
-}
-
-fn model_without_pins(wire: Planned) -> ModelOutcome {
   if not wire.is_left_empty { return model_typed(wire, route_of(wire)) }
 
   (from, to) = connectors_of(wire)
-  start = from.node else return :refused("connector {from.label()} isn't on the board")
-  end = to.node else return :refused("connector {to.label()} isn't on the board")
+  start = from.node else return :refused("connector {from.name} isn't on the board")
+  end = to.node else return :refused("connector {to.name} isn't on the board")
   match model_routes([start], end) {
-    [] => :refused("no route joins {from.label()} and {to.label()}")
+    [] => :refused("no route joins {from.name} and {to.name}")
     [route] => model_typed(wire, route)
-    else => :refused("more than one route joins {from.label()} and {to.label()}")
+    else => :refused("more than one route joins {from.name} and {to.name}")
   }
 }
 
@@ -1136,12 +1221,12 @@ fn model_typed(wire: Planned, route: [Node]) -> ModelOutcome {
   }
 
   (from, to) = connectors_of(wire)
-  if not model_ends_at(route, from, to) { return model_wrong_ends(route, from.label(), to.label()) }
+  if not model_ends_at(route, from, to) { return model_wrong_ends(route, from.name, to.name) }
 
   for (connector, typed) in [(from, wire.allowances.0), (to, wire.allowances.1)] {
     length += typed.map(allowance => Int(allowance))
       else connector.allowance
-      else return :refused("connector {connector.label()} has no allowance")
+      else return :refused("connector {connector.name} has no allowance")
   }
 
   for extra in wire.loops { length += Int(extra) }
@@ -1149,7 +1234,7 @@ fn model_typed(wire: Planned, route: [Node]) -> ModelOutcome {
   :cut(length, copy route)
 }
 
-fn model_ends_at(route: [Node], from: Name, to: Name) -> Bool {
+fn model_ends_at(route: [Node], from: ModelConnector, to: ModelConnector) -> Bool {
   first = route[0]
   last = route[route.size - 1]
   good_ends = model_places(from).flat_map(start => model_places(to).map(end => (start, end)))
@@ -1259,9 +1344,10 @@ test "every pair of connectors is tried with an empty route" with scenarios {
 test "every pair of pins is tried on connectors with and without a namesake" with scenarios {
   allowances: (u8?, u8?) = each((1, 2), (0, none), (none, 0), (none, none))
   names: List<Name> = [:a, :b, :p, :x]
+  from = Connector.named(each(names))
   ends = names.flat_map(name => Pin.all.map(pin => (Connector.named(name), pin)))
   var planned = List<Planned>()
-  for (from, from_pin) in ends {
+  for from_pin in Pin.all {
     for (to, to_pin) in ends {
       connectors = (from, to)
       pins = (from_pin, to_pin)
