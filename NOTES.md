@@ -1,12 +1,7 @@
 # Notes
 
 ## Open questions
-1. Should a cell that's exactly a name on the board, such as `P-2`, mean that connector, with no pin?
-   Today it's pin 2 of `P`, as the ticket on pins says, so an older list that leaves `P-2`'s route or
-   allowance empty is now refused until the cell gets a pin, as in `P-2-1`. Such a wire is also
-   refused wherever its length could be wrong for connector `P-2`, since rules 1, 4, 8 and 9 outrank
-   that ticket. This is the one exception to rule 11.
-2. Is it right to count the cells between several pairs of ditto marks as one? The rows
+1. Is it right to count the cells between several pairs of ditto marks as one? The rows
    `W2,",",",,P2,,` and `W3,20,",J1,,P2,,` hide W3 in a cell with only six commas. The ticket says
    that such a cell is read as before, but also that no wire is lost (rule 5). So the file is
    rejected if a row's cells that both begin and end with a comma or a line break, spaces aside, hold
@@ -19,8 +14,9 @@
 3. A route with a node that isn't on the board, or with two consecutive nodes that no segment
    joins, is refused and named, and is never given a length.
 4. A wire is never given a length if its route doesn't end at each of its connectors that's on the
-   board, by a `connector` line or by being named after a node.
-5. Every wire that I list comes out exactly once: under its own gauge, or as refused.
+   board, by a `connector` line or by being named after a node, whatever its pins.
+5. Every wire that I list comes out exactly once, under its own gauge or as refused, unless the
+   whole file is rejected.
 6. A crash of the Python module in the middle of a run doesn't change the printed list, refusals
    and found routes included.
 7. A segment length that isn't a positive whole number of millimetres never reaches the list.
@@ -29,10 +25,11 @@
 9. An allowance is never guessed: each comes from the wire's own row, or else from that connector's
    line.
 10. A typed route is never replaced, even if it takes a detour or is refused.
-11. A wire to a connector's pin gets the length, or the refusal, that it would get with no pin. But
-    if the whole cell is also a name on the board, it only gets a length that suits that connector
-    too.
+11. A wire to a connector's pin gets the length, or the refusal, that it would get with no pin. The
+    exceptions are where a pin makes a longer name fit, and where the cell without one would have two
+    meanings, as `J1-A` may.
 12. Each wire that's cut shows its `from` and `to` as I typed them.
+13. A cell that only one name on the board fits always means that connector.
 
 ## Other rules
 - A segment's length is the straight distance between its nodes, rounded up to a whole millimetre.
@@ -50,8 +47,8 @@
 - A heading, or a cell to the right of the last one, isn't filled if it holds only spaces, even
   zero-width ones.
 - A route or an allowance that holds only spaces is empty.
-- A pin is what follows the last hyphen of a `from` or `to` cell, unless there's nothing on one side
-  of it. Spaces before that hyphen aren't part of the connector, so `J1 - 3` goes by `J1`.
+- A refusal names a label without its pin, which is what follows the cell's last hyphen, unless
+  there's nothing on one side of it. Spaces before that hyphen are dropped, so `S1 - 3` is `S1`.
 - With `--routes`, a refused wire shows no route.
 - Blank rows are skipped, even above the headings. Any other row needs a cell for each heading.
 - A wire list needn't end with a line break, so one that's cut off in its last cell or between rows
@@ -62,14 +59,14 @@
 - Gauges come in the order of their first wire to cut, and wires in the planner's order.
 - A route of one node both starts and ends there. If that suits both connectors, it's a jumper, and
   is cut to its allowances and loops.
-- A refusal names one fault. First comes a fault of the route, then a missing allowance, and last a
-  length that's too large. Where both connectors have the fault, it names `from`.
+- A refusal names one fault. First comes a cell with two meanings, then a fault of the route, then a
+  missing allowance, and last a length that's too large. Where both connectors have the fault, it
+  names `from`.
 - A typed route's fault is the first unknown node, or else the first pair that no segment joins, or
   else that it misses its connectors. An empty route's is a connector that's only a label, or else
   that no route joins the connectors, or more than one does.
-- A cell with a pin that's also a name on the board is only looked at if the wire has no other fault.
-  A typed route that misses that name's node is reported first, and then a cell that could mean two
-  connectors, `from` before `to`.
+- A cell that's a whole name only takes its allowance from that name's line, even if it has none and
+  the next longest name has one.
 - The layout file is read once, and after a crash the module loads those same contents again.
   Editing the file during a run changes nothing.
 - Each crash is reported on standard error. The list is only printed once it's complete.

@@ -78,19 +78,24 @@ A filled allowance wins over the connector's line, even if it's 0. A wire with n
     W5  connector J3 has no allowance
 
 ## Pins
-A `from` or `to` cell may end in a pin, as in `W1,20,,J1-3,,P2-A,,`. The pin follows the cell's last
-hyphen, and the connector comes before it. If either would be empty, as in `J1-` or `-3`, there's no
-pin. The wire goes by its connector in every way, and pins aren't checked. From and To show the whole
-cell, and a refusal names just the connectors. The nodes of a typed route take no pins.
+A `from` or `to` cell may end in a pin, as in `W1,20,,J1-3,,P2-A,,`. A node's or a connector's name
+*fits* the cell if the cell is that name, or begins with that name and a hyphen. Spaces around the
+cell's hyphens don't count. The connector is the longest name that fits, and the rest is the pin, which
+may be empty or have hyphens. So `P2-V-` is a pin of P2, and a connector `TB-1` needs no pin. If no name
+fits, the cell is a label.
 
-**If a connector has a hyphen in its name, always give it a pin,** as in `P-2-1`. By itself, `P-2` is
-pin 2 of `P`. So that this can't cut a wire short, a cell that's also a name on the board only gets a
-length that suits both meanings. A typed route has to end at that name's node. If both connectors are
-on the board, they have to sit at one node and give the wire the same allowance. These two refusals
-name the whole cell:
+The wire goes by its connector in every way, and pins aren't checked. From and To show the whole cell,
+and a refusal names just the connectors. The nodes of a typed route take no pins.
 
-    W2  the route runs from J1 to B1, not from J1 to P-2
-    W3  P2-A is both a name on the board and a pin of P2
+If the longest name is the whole cell and another fits too, it's compared with the next longest. The
+wire is refused if they sit at different nodes, or if that end's allowance is empty and both have lines
+that give different ones. This comes before any other fault:
+
+    W1  J1-A is both a name on the board and a pin of J1
+
+**Names that begin with other names have two limits.** With both `J1` and `J1-A` on the board:
+- `J1-a` is a pin of J1, even if it's a slip for `J1-A`.
+- `J1-A-1` is always a pin of J1-A, even if it's meant as pin `A-1` of J1.
 
 ## Empty routes
 An empty route runs along segments from the node of `from` to the node of `to`, and passes no node

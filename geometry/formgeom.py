@@ -65,6 +65,10 @@ class Formboard:
         """Returns the node and the allowance that the connector's line gives, or None if it has no line."""
         return self._connectors.get(name)
 
+    def names(self):
+        """Returns the name of each node, and of each other connector that has a line."""
+        return list(self._positions | self._connectors)
+
     def segments(self):
         """Returns the two nodes of each segment, once however often it was listed."""
         return list(self._lengths)

@@ -24,6 +24,9 @@ class Board:
         except formgeom.LayoutError as error:
             raise BadLayout(error.line, error.reason) from None
 
+    def names(self):
+        return self._ask(formgeom.Formboard.names)
+
     def segments(self):
         return self._ask(_segments)
 

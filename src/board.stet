@@ -59,6 +59,9 @@ pub port Geometry {
   // Loads the layout now, to find any mistake in it.
   Board.load(self) readonly within forever -> ok | failed(BadLayout)
 
+  // The name of each node and connector, which are what a `from` or `to` cell is read against.
+  Board.names(self) readonly within forever -> ok(List<Text>) | failed(BadLayout)
+
   // All the board's segments, which are what a route is found from.
   Board.segments(self) readonly within forever -> ok(List<Segment>) | failed(BadLayout)
     guarded claim if result is :ok(segments) { segments.all(segment => segment.length > 0) }

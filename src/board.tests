@@ -43,6 +43,10 @@ test "the board lists each segment once, with its length" {
   ])
 }
 
+test "the board lists the name of each node and connector once" {
+  expect Board.open(layout + "\nconnector B B 5").names() == :ok(["A", "B", "C", "island", "P1"])
+}
+
 test "a survey shows unknown nodes and missing segments" {
   expect survey_of(layout, ["island", "A", "A", "B", "b"]) == Survey {
     on_board: [true, true, true, true, false],

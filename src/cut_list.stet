@@ -78,7 +78,7 @@ fn gauge_section(gauge: Str, cuts: [Cut]) -> Text {
   if cuts.any(cut => cut.route is not none) { rows[0].push("Route") }
 
   for cut in cuts {
-    var row: List<Text> = [cut.wire.name, "{cut.length}", cut.wire.from.cell(), cut.wire.to.cell()]
+    var row: List<Text> = [cut.wire.name, "{cut.length}", cut.wire.from.cell, cut.wire.to.cell]
     if cut.route is some(route) { row.push(route) }
     rows.push(row)
   }
@@ -99,20 +99,19 @@ fn heading(title: Str, count: Int) -> Text {
 fn explain(refused: Refused) -> Text {
   wire = refused.wire
   match refused.reason {
+    :two_meanings(name, pin_of) => "{name} is both a name on the board and a pin of {pin_of}"
     :unknown_node(node) => "node {node} isn't on the board"
     :no_segment(start, end) => "no segment joins {start} and {end}"
-    :wrong_ends => explain_ends(wire, wire.from.connector, wire.to.connector)
+    :wrong_ends => explain_ends(wire)
     :unknown_connector(connector) => "connector {connector} isn't on the board"
     :no_route => "no route joins {wire.from.connector} and {wire.to.connector}"
     :several_routes => "more than one route joins {wire.from.connector} and {wire.to.connector}"
     :no_allowance(connector) => "connector {connector} has no allowance"
     :too_long => "its length is too large to work out"
-    :misses_namesake(from, to) => explain_ends(wire, from, to)
-    :two_meanings(end) => "{end.cell()} is both a name on the board and a pin of {end.connector}"
   }
 }
 
-fn explain_ends(wire: Wire, from: Str, to: Str) -> Text {
+fn explain_ends(wire: Wire) -> Text {
   (first, last) = wire.route_ends()
-  "the route runs from {first} to {last}, not from {from} to {to}"
+  "the route runs from {first} to {last}, not from {wire.from.connector} to {wire.to.connector}"
 }

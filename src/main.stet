@@ -25,8 +25,8 @@ const no_list: u8 = 3
 // The list is made of just these wires, each with the outcome that its own survey calls for.
 spec fn is_list_for(list: CutList, planned: [Wire]) -> Bool {
   any measure.measure_wires(_, _, _) returned entries {
-    entries.size == planned.size
-      and (every at, entry in entries { entry.wire == planned[at] and measure.is_measured(entry) })
+    measure.are_entries_for(entries, planned)
+      and (every entry in entries { measure.is_measured(entry) })
       and identical(list, CutList.new(entries))
   }
 }

@@ -611,7 +611,7 @@ test "a wire between two pins of one connector is a jumper" with scenarios {
   })
 }
 
-test "only `from` and `to` take a pin, after their last hyphen" with scenarios {
+test "only `from` and `to` take a pin" with scenarios {
   rows = """
     W-1,20,, J1-3 ,,P2-A,,
     W-2,20,,J1-,,P2,,
@@ -621,19 +621,19 @@ test "only `from` and `to` take a pin, after their last hyphen" with scenarios {
     """
   with_board(pin_board, rows, () => {
     stdout = """
-      Gauge 20: 1 wire
-      Wire  Cut mm  From  To
-      W-1     1510  J1-3  P2-A
+      Gauge 20: 3 wires
+      Wire  Cut mm  From    To
+      W-1     1510  J1-3    P2-A
+      W-2     1510  J1-     P2
+      W-4     1510  J1-3-4  P2
 
-      Refused: 4 wires
-      W-2  connector J1- isn't on the board
+      Refused: 2 wires
       W-3  connector -3 isn't on the board
-      W-4  connector J1-3 isn't on the board
       W-5  node J1-3 isn't on the board
 
       """
     expect run_command("board wires")
-      == CommandResult { exit_code: 1, stdout, stderr: "cutlist: refused 4 wires\n" }
+      == CommandResult { exit_code: 1, stdout, stderr: "cutlist: refused 2 wires\n" }
   })
 }
 
@@ -655,21 +655,21 @@ test "a typed route that misses a connector with a hyphen in its name is never c
     """
   with_board(board, rows, () => {
     stdout = """
-      Gauge 20: 2 wires
+      Gauge 20: 4 wires
       Wire  Cut mm  From  To
       W4      1510  J1-3  P-2
       W5      1510  J1    P-2-A
+      W6      1510  J1    P-2
+      W7      1510  J1    P-2
 
-      Refused: 5 wires
+      Refused: 3 wires
       W1  the route runs from J1 to B1, not from J1 to P-2
       W2  the route runs from J1 to B1, not from K-1 to S1
       W3  the route runs from J1 to B1, not from J1 to P-1
-      W6  connector P isn't on the board
-      W7  connector P has no allowance
 
       """
     expect run_command("board wires")
-      == CommandResult { exit_code: 1, stdout, stderr: "cutlist: refused 5 wires\n" }
+      == CommandResult { exit_code: 1, stdout, stderr: "cutlist: refused 3 wires\n" }
   })
 }
 
@@ -699,7 +699,7 @@ test "a cell that could mean two connectors is only cut if it makes no differenc
 
       Refused: 3 wires
       W1  P2-A is both a name on the board and a pin of P2
-      W2  the route runs from J1 to J2, not from J1 to P2-A
+      W2  P2-A is both a name on the board and a pin of P2
       W3  P2-B is both a name on the board and a pin of P2
 
       """

@@ -4,7 +4,8 @@ import runtime
 import tasks
 import ./board { Board, Geometry, Segment, Survey }
 import ./cut_list { Entry }
-import ./namesakes { whole_survey, whole_wire }
+import ./names { Names }
+import ./namesakes { pinned_survey, pinned_wire }
 import ./network { Network }
 import ./outcomes { Outcome }
 import ./wires { Wire }
@@ -14,8 +15,8 @@ pub const max_tries = 10
 
 pub type Trouble = keeps_failing | impossible_answer
 
-// `wire` is the one being measured, or none while the layout is first loaded and its segments
-// listed.
+// `wire` is the one being measured, or none while the layout is first loaded and its names and
+// segments listed.
 pub data GeometryFailed { trouble: Trouble, wire: Text? }
 
 // Opens a board that's rebuilt after a crash. Only main's own task may call this.
@@ -24,6 +25,14 @@ pub data GeometryFailed { trouble: Trouble, wire: Text? }
 // boards' lengths in one list. A crash inside `after_crash` can't be caught, which is why
 // `Board.open` leaves the loading for later.
 pub fn open_board(layout: [u8]) -> Board { reopen.after_crash(() => Board.open(layout)) }
+
+// The entries are for just these wires, in order, with their cells read against the board's names.
+pub spec fn are_entries_for(entries: [Entry], wires: [Wire]) -> Bool {
+  entries.size == wires.size
+    and any Geometry.names(_) returned :ok(listed) {
+      every at, entry in entries { entry.wire == Names(listed).read_wire(wires[at]) }
+    }
+}
 
 // The module was asked about this wire's own route and connectors, and the outcome is what its
 // answer calls for.
@@ -44,13 +53,13 @@ pub spec fn is_measured(entry: Entry) -> Bool {
   }
 }
 
-// The outcome is the one that was decided, unless that's a length and a namesake rules it out.
+// The outcome is the one that was decided, unless a cell's two meanings disagree.
 spec fn follows(entry: Entry, answer: Survey, decided: Outcome) -> Bool {
-  if decided is :cut(_) and entry.wire.has_pin() {
-    any Geometry.survey(_, _, from, to) returned :ok(cells) {
-      from == entry.wire.from.cell()
-        and to == entry.wire.to.cell()
-        and match namesakes.fault(entry.wire, answer, cells) {
+  if entry.wire.has_two_meanings() {
+    any Geometry.survey(_, _, from, to) returned :ok(others) {
+      from == entry.wire.from.other_meaning()
+        and to == entry.wire.to.other_meaning()
+        and match namesakes.fault(entry.wire, answer, others) {
           some(reason) => entry.outcome == :refused(reason)
           none => entry.outcome == decided
         }
@@ -60,19 +69,23 @@ spec fn follows(entry: Entry, answer: Survey, decided: Outcome) -> Bool {
   }
 }
 
-// The length is right by what the module said of this wire. If it has a pin, the length is also
-// right for any connector that has a whole cell as its name.
+// The length is right by what the module said of this wire. If a cell could also be a pin of
+// another connector, it's right for that one too, so long as that has an allowance.
 pub spec fn is_right_length(wire: Wire, length: Int) -> Bool {
   any Geometry.survey(_, route, from, to) returned :ok(answer) {
     route == wire.route
       and from == wire.from.connector
       and to == wire.to.connector
       and is_length_for(wire, answer, length)
-      and if wire.has_pin() {
-        any Geometry.survey(_, _, from_cell, to_cell) returned :ok(cells) {
-          from_cell == wire.from.cell()
-            and to_cell == wire.to.cell()
-            and is_length_for(whole_wire(wire, cells), whole_survey(answer, cells), length)
+      and if wire.has_two_meanings() {
+        any Geometry.survey(_, _, other_from, other_to) returned :ok(others) {
+          other_from == wire.from.other_meaning()
+            and other_to == wire.to.other_meaning()
+            and if outcomes.has_allowances(wire, pinned_survey(wire, answer, others)) {
+              is_length_for(pinned_wire(wire), pinned_survey(wire, answer, others), length)
+            } else {
+              true
+            }
         }
       } else {
         true
@@ -98,9 +111,7 @@ spec fn is_length_for(wire: Wire, answer: Survey, length: Int) -> Bool {
 
 pub fn measure_wires(board: Board, wires: [Wire], shows_routes: Bool = false) -> List<Entry> {
   // Each wire has one entry, in the planner's order.
-  claim if succeeds {
-    result.size == wires.size and every at, entry in result { entry.wire == wires[at] }
-  }
+  claim if succeeds { are_entries_for(result, wires) }
 
   // Its outcome comes from a whole answer, however many others were cut off by a crash.
   claim if succeeds {
@@ -114,12 +125,14 @@ pub fn measure_wires(board: Board, wires: [Wire], shows_routes: Bool = false) ->
   }
 
   load(board)
+  on_board = Names(names_of(board))
 
   // A list of typed routes has no use for the rest of the board.
   routes = Network(if wires.any(wire => wire.route.is_empty()) { segments(board) } else { [] })
 
   var entries = List<Entry>()
-  for wire in wires {
+  for typed in wires {
+    wire = on_board.read_wire(typed)
     answer = survey(board, wire.name, wire.route, wire.from.connector, wire.to.connector)
     var outcome = if wire.route.is_empty() {
       outcomes.decide_found(wire, answer, routes)
@@ -127,9 +140,10 @@ pub fn measure_wires(board: Board, wires: [Wire], shows_routes: Bool = false) ->
       outcomes.decide(wire, answer)
     }
 
-    if outcome is :cut(_) and wire.has_pin() {
-      cells = survey(board, wire.name, [], wire.from.cell(), wire.to.cell())
-      if namesakes.fault(wire, answer, cells) is some(reason) { outcome = :refused(reason) }
+    // This outranks any other fault.
+    if wire.has_two_meanings() {
+      others = survey(board, wire.name, [], wire.from.other_meaning(), wire.to.other_meaning())
+      if namesakes.fault(wire, answer, others) is some(reason) { outcome = :refused(reason) }
     }
 
     route = if shows_routes { outcomes.route_text(wire, answer, routes) } else { none }
@@ -144,6 +158,14 @@ fn load(board: Board) {
     :ok => {}
     :failed(mistake) => fail mistake
     :malformed => fail GeometryFailed { trouble: :impossible_answer, wire: none }
+    :timed_out | :canceled => panic("nothing limits or cancels a run")
+  }
+}
+
+fn names_of(board: Board) -> List<Text> {
+  match ask(none, () => board.names()) {
+    :ok(answer) => answer
+    :failed(_) | :malformed => fail GeometryFailed { trouble: :impossible_answer, wire: none }
     :timed_out | :canceled => panic("nothing limits or cancels a run")
   }
 }

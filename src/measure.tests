@@ -5,23 +5,19 @@ import ./board { BadLayout, Connector, ConnectorLine }
 import ./wires { End }
 
 const layout = "node A 0 0\nnode B 0 101\nnode C 0 303\nsegment A B\nsegment B C"
-  + "\nconnector P1 C 32\nconnector P-2 C 32"
+  + "\nconnector P1 C 32\nconnector P1-2 B 32"
 
 fn wire(name: Str, route: Str) -> Wire {
-  end = End { connector: "J1", allowance: 10 }
+  end = End("J1", 10)
   Wire { name, gauge: "20", route: route.words().map(node => copy node), from: end, to: end }
 }
 
 // Returns each wire's outcome and route.
 fn measured() -> List<(outcomes.Outcome, Text?)> {
-  found = Wire {
-    ..wire("W4", ""),
-    from: End { connector: "P1", allowance: none },
-    to: End { connector: "A", allowance: 10 },
-  }
+  found = Wire { ..wire("W4", ""), from: End("P1", none), to: End("A", 10) }
 
   // This takes two questions.
-  pinned = Wire { ..wire("W5", "A B"), to: End("P-2", 10) }
+  pinned = Wire { ..wire("W5", "A B"), to: End("P1-2", 10) }
 
   harness = [wire("W1", "A B"), wire("W2", "A C"), wire("W3", "C B A"), found, pinned]
   measure_wires(open_board(layout), harness, shows_routes: true)
@@ -33,7 +29,7 @@ const uninterrupted: List<(outcomes.Outcome, Text?)> = [
   (:refused(:no_segment("A", "C")), "A C"),
   (:cut(325), "C B A"),
   (:cut(345), "C B A"),
-  (:refused(:misses_namesake("J1", "P-2")), "A B"),
+  (:refused(:two_meanings("P1-2", "P1")), "A B"),
 ]
 
 // Says whether each call crashes. Once the list runs out, none does.
@@ -53,6 +49,11 @@ Crashing is Geometry {
     board.load()
   }
 
+  fn names(self, board: Board) -> Geometry.names {
+    if Crashes.next() { panic("the module died") }
+    board.names()
+  }
+
   fn segments(self, board: Board) -> Geometry.segments {
     if Crashes.next() { panic("the module died") }
     board.segments()
@@ -64,8 +65,8 @@ Crashing is Geometry {
   }
 }
 
-// Measures with this many crashes at each question in turn, starting with the load and the
-// segments.
+// Measures with this many crashes at each question in turn, starting with the load, the names and
+// the segments.
 fn measured_despite(counts: [Int]) -> List<(outcomes.Outcome, Text?)> {
   sim.allow_panics(counts.sum())
   var crashes = Deque<Bool>()
@@ -79,16 +80,16 @@ fn measured_despite(counts: [Int]) -> List<(outcomes.Outcome, Text?)> {
 
 type FewCrashes = Int where 0 <= it <= 9
 
-test "crashes don't change any wire's outcome or route" (counts: [FewCrashes; 8]) {
+test "crashes don't change any wire's outcome or route" (counts: [FewCrashes; 9]) {
   expect measured_despite(counts.map(count => count)) == uninterrupted
 }
 
 test "each question gets ten tries of its own" {
-  expect measured_despite([9, 9, 9, 9, 9, 9, 9, 9]) == uninterrupted
+  expect measured_despite([9, 9, 9, 9, 9, 9, 9, 9, 9]) == uninterrupted
 }
 
 test "a module that keeps dying at one wire stops the run" {
-  expect measured_despite([0, 0, 0, 10]) fails GeometryFailed {
+  expect measured_despite([0, 0, 0, 0, 10]) fails GeometryFailed {
     trouble: :keeps_failing,
     wire: some("W2"),
   }
@@ -98,8 +99,9 @@ test "a module that keeps dying as it loads stops the run" {
   expect measured_despite([10]) fails GeometryFailed { trouble: :keeps_failing, wire: none }
 }
 
-test "a module that keeps dying as it lists the segments stops the run" {
-  expect measured_despite([0, 10]) fails GeometryFailed { trouble: :keeps_failing, wire: none }
+test "a module that keeps dying as it lists the names or the segments stops the run" {
+  counts: List<Int> = each([0, 10], [0, 0, 10])
+  expect measured_despite(counts) fails GeometryFailed { trouble: :keeps_failing, wire: none }
 }
 
 test "the segments aren't asked for if every route is typed" {
@@ -107,8 +109,9 @@ test "the segments aren't asked for if every route is typed" {
   expect Geometry.segments never called
 }
 
-test "a wire without a pin is asked about once" {
-  _ = measure_wires(open_board(layout), [wire("W1", "A B")])
+test "a wire whose cells have one meaning is asked about once" {
+  to = End(each("J1", "P1-3"), 10)
+  _ = measure_wires(open_board(layout), [Wire { ..wire("W1", "A B"), to }])
   expect Geometry.survey.calls.size == 1
 }
 
@@ -142,6 +145,13 @@ test "an impossible answer stops the run" {
 
 test "an impossible answer to the load stops the run" {
   Geometry.load.answer_next(:malformed)
+  expect measured() fails GeometryFailed { trouble: :impossible_answer, wire: none }
+}
+
+test "an impossible list of names stops the run" {
+  Geometry.names.answer_next(
+    each(:failed(BadLayout { line: 1, reason: "it loaded before" }), :malformed)
+  )
   expect measured() fails GeometryFailed { trouble: :impossible_answer, wire: none }
 }
 

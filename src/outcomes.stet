@@ -7,6 +7,8 @@ import ./wires { End, Wire }
 pub type Outcome = cut(Millimetres) | refused(Refusal)
 
 pub type Refusal =
+  // The fault of a cell that's both a name on the board and a pin of another.
+  | two_meanings(name: Text, pin_of: Text)
   // The faults of a typed route.
   | unknown_node(Text)
   | no_segment(Text, Text)
@@ -18,9 +20,6 @@ pub type Refusal =
   // The faults of a wire whose route is good.
   | no_allowance(Text)
   | too_long
-  // The faults of a cell that's read as a pin, but is also a name on the board.
-  | misses_namesake(from: Text, to: Text)
-  | two_meanings(End)
 
 pub spec fn is_on_board(survey: Survey) -> Bool {
   survey.on_board.all(found => found) and survey.segments.all(segment => segment is not none)
@@ -132,8 +131,8 @@ pub fn decide(wire: Wire, survey: Survey) -> Outcome {
   // A typed route is never refused for the faults of an empty one.
   claim result is not :refused(:unknown_connector(_) | :no_route | :several_routes)
 
-  // Namesakes are only looked at afterwards.
-  claim result is not :refused(:misses_namesake(_, _) | :two_meanings(_))
+  // Namesakes are looked at separately.
+  claim result is not :refused(:two_meanings(_, _))
 
   if survey.on_board.find(false) is some(at) { return :refused(:unknown_node(wire.route[at])) }
 
@@ -221,8 +220,8 @@ pub proof fn pins_are_ignored(wire: Wire, survey: Survey, routes: Network) {
 
   spec bare = Wire {
     ..wire,
-    from: End { ..wire.from, pin_suffix: "" },
-    to: End { ..wire.to, pin_suffix: "" },
+    from: End { ..wire.from, cell: wire.from.connector },
+    to: End { ..wire.to, cell: wire.to.connector },
   }
 
   claim if wire.route.is_empty() {

@@ -5,8 +5,8 @@ const wire = Wire {
   name: "W1",
   gauge: "20",
   route: ["A", "B", "C"],
-  from: End { connector: "J1", allowance: 21 },
-  to: End { connector: "J2", allowance: 32 },
+  from: End("J1", 21),
+  to: End("J2", 32),
   loops: [100, 51],
 }
 

@@ -4,32 +4,36 @@ import unicode
 import ./lengths { Millimetres }
 
 pub data End {
+  // The `from` or `to` cell as it was typed.
+  cell: Text,
+  // The name that it goes by. That's a label's, until `Names.read_end` finds one on the board.
   connector: Text,
-  // The rest of the cell as it was typed, such as `-3`. It's empty if there's no pin.
-  pin_suffix: Text = "",
+  // If the whole cell is a name on the board, the next longest one that fits it.
+  pin_of: Text? = none,
   // This is none if its cell is empty, which leaves it to the layout.
   allowance: Millimetres?,
 }
 
-// Splits a `from` or `to` cell at its last hyphen.
+// Reads a cell as a label, whose pin follows its last hyphen.
 pub fn End.new(cell: Str, allowance: Millimetres?) -> End {
   // Nothing that was typed is lost.
-  claim result.cell() == cell and result.allowance == allowance
+  claim result.cell == cell and result.allowance == allowance and result.pin_of is none
 
   // It has a pin just when there's something on each side of its last hyphen.
-  claim result.pin_suffix.is_empty()
+  claim (result.connector == cell)
     == (cell.bytes.find_last('-') is not some(at) or at == 0 or at == cell.size - 1)
 
   (before, pin) = cell.cut_last('-')
-  if before.is_empty() or (pin else "").is_empty() { return End { connector: cell, allowance } }
+  if before.is_empty() or (pin else "").is_empty() {
+    return End { cell, connector: cell, allowance }
+  }
 
-  // No name on the board has a space, so keeping one would make `J1 - 3` a label.
   (connector, _) = unicode.split_suffix_where(before, char => char.is_space())
-  End { connector, pin_suffix: cell[connector.size..], allowance }
+  End { cell, connector, allowance }
 }
 
-// The `from` or `to` cell as it was typed.
-pub fn End.cell(self) -> Text { @connector + @pin_suffix }
+// The other connector that the cell could mean, or its own if there's no other.
+pub fn End.other_meaning(self) -> Text { @pin_of else @connector }
 
 pub data Wire {
   name: Text,
@@ -41,9 +45,7 @@ pub data Wire {
   loops: List<Millimetres> = [],
 }
 
-pub fn Wire.has_pin(self) -> Bool {
-  not @from.pin_suffix.is_empty() or not @to.pin_suffix.is_empty()
-}
+pub fn Wire.has_two_meanings(self) -> Bool { @from.pin_of is not none or @to.pin_of is not none }
 
 // The typed route's first and last nodes, which are the same if it has only one.
 pub fn Wire.route_ends(self) -> (Str, Str) {

@@ -12,8 +12,8 @@ const first_wire = Wire {
   name: "W1",
   gauge: "20 AWG",
   route: ["A", "B", "C"],
-  from: End { connector: "J1", allowance: 25 },
-  to: End { connector: "J2", allowance: 0 },
+  from: End("J1", 25),
+  to: End("J2", 0),
   loops: [100, 50],
 }
 
@@ -64,12 +64,12 @@ test "an empty route is left to the board" {
 test "an empty allowance is left to the layout, and isn't 0" {
   empty = each("", " ", "\u{a0}")
   expect parse(heading + "W1,20 AWG,A B C,J1,{empty},J2,0,100+50")
-    == [Wire { ..first_wire, from: End { connector: "J1", allowance: none } }]
+    == [Wire { ..first_wire, from: End("J1", none) }]
 }
 
 fn end_of(cell: Str) -> End { parse(heading + "W1,20,,{cell},,J2,,")[0].from }
 
-test "a pin is what follows the last hyphen, and spaces aren't part of its connector" {
+test "a label's pin follows its last hyphen, and spaces aren't part of its name" {
   (cell, connector) = each(
     ("J1-3", "J1"),
     ("J1-3-4", "J1-3"),
@@ -81,12 +81,12 @@ test "a pin is what follows the last hyphen, and spaces aren't part of its conne
     ("J1\u{a0}-3", "J1"),
   )
   end = end_of(" {cell} ")
-  expect end.connector == connector and end.cell() == cell
+  expect end.connector == connector and end.cell == cell
 }
 
-test "a cell has no pin unless there's something on each side of its last hyphen" {
+test "a label has no pin unless there's something on each side of its last hyphen" {
   cell = each("J1", "J1-", "-3", "-", "--", "J1-3-", "J1\u{2013}3")
-  expect end_of(" {cell} ") == End { connector: cell, allowance: none }
+  expect end_of(" {cell} ") == End { cell, connector: cell, allowance: none }
 }
 
 test "a length is never guessed" {
@@ -173,11 +173,13 @@ test "only spaces may be to the right of the last heading" {
   expect complaint("{start},{blank},0") == "2: {spilled_cell}"
 }
 
-// Any connector may have a pin. One with a hyphen needs a pin, or it would be read as having one.
+// Any connector may have a pin. A label with a hyphen needs a pin, or it would be read as having
+// one.
 fn listable_end(end: End) -> End {
-  has_pin = not end.pin_suffix.is_empty() or end.connector.contains("-")
-  pin_suffix = if has_pin { "-{end.pin_suffix.replace("-", "")}." } else { "" }
-  End { ..end, connector: "({end.connector})", pin_suffix }
+  connector = "({end.connector})"
+  has_pin = not end.cell.is_empty() or connector.contains("-")
+  pin = if has_pin { "-{end.cell.replace("-", "")}." } else { "" }
+  End { cell: connector + pin, connector, allowance: end.allowance }
 }
 
 // Makes any generated wire one that a planner could list, with a name of its own.
@@ -199,9 +201,9 @@ fn cells_of(wire: Wire) -> List<Text> {
     wire.name,
     wire.gauge,
     wire.route.join(" "),
-    wire.from.connector + wire.from.pin_suffix,
+    wire.from.cell,
     allowance_cell(wire.from),
-    wire.to.connector + wire.to.pin_suffix,
+    wire.to.cell,
     allowance_cell(wire.to),
     wire.loops.map(length => "{length}").join("+"),
   ]

@@ -15,6 +15,7 @@ segment A B
 segment B C
 connector P1 C 32
 connector P-2 C 32
+connector P1-2 B 32
 """
 
 WIRE_LIST = """\
@@ -24,6 +25,7 @@ W2,20,A C,J1,0,J2,0,
 W3,18,A B C,J1,25,J2,30,100+50
 W4,20,A B,A,0,D,0,
 W5,20,A B,A-1,0,P-2,0,
+W6,20,A B,A,0,P1-2,0,
 """
 
 # With these wires, the module is asked for all its segments before it's asked about any wire.
@@ -55,10 +57,11 @@ Gauge 18: 1 wire
 Wire  Cut mm  From  To
 W3       910  J1    J2
 
-Refused: 3 wires
+Refused: 4 wires
 W2  no segment joins A and C
 W4  the route runs from A to B, not from A to D
 W5  the route runs from A to B, not from A to P-2
+W6  P1-2 is both a name on the board and a pin of P1
 """
 
 

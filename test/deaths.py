@@ -8,7 +8,7 @@ import os
 
 from altered_build import CUT_LIST, FOUND_LIST, AlteredBuild
 
-STARTING, HANDED_LAYOUT, LOADING, MEASURING, FINDING_CONNECTOR, CLOSING, SURVIVES = "shlmfc."
+STARTING, HANDED_LAYOUT, LOADING, NAMING, MEASURING, FINDING_CONNECTOR, CLOSING, SURVIVES = "shlnmfc."
 KILLED = "os.kill(os.getpid(), signal.SIGKILL)"
 
 build = AlteredBuild("board.py")
@@ -33,6 +33,8 @@ elif fate == "{HANDED_LAYOUT}":
     Board.open = staticmethod(die)
 elif fate == "{LOADING}":
     formgeom.Formboard.add_segment = die
+elif fate == "{NAMING}":
+    formgeom.Formboard.names = die
 elif fate == "{MEASURING}":
     # Only W3 follows B-C, but it's measured too as the segments are listed.
     real_length = formgeom.Formboard.segment_length
@@ -66,7 +68,7 @@ expect_no_list(STARTING, 2, "can't start: its process was killed by signal 9")
 expect_no_list(HANDED_LAYOUT, 101, "Board.open failed: the library's process ended")
 
 # From then on any process may die, at any point, and so may the one that replaces it.
-for first in [LOADING, MEASURING]:
+for first in [LOADING, NAMING, MEASURING]:
     expect_same_list(first + SURVIVES)
     for second in [STARTING, HANDED_LAYOUT, LOADING, MEASURING, FINDING_CONNECTOR]:
         expect_same_list(first + second + SURVIVES)
@@ -136,10 +138,10 @@ for name, method in list(vars(formgeom.Formboard).items()):
         setattr(formgeom.Formboard, name, failing(method))
 """
 
-# A run adds 4 nodes, 2 segments and 2 connectors. With typed routes, it then asks about 11 nodes, 6
-# segments and, twice each, 10 connectors and 2 whole cells. With empty ones, it lists the segments,
-# measures 2, and asks twice about each of 8 connectors and 2 whole cells.
-for finds_routes, call_count, expected in [(False, 49, CUT_LIST), (True, 31, FOUND_LIST)]:
+# A run adds 4 nodes, 2 segments and 3 connectors, and lists the names. With typed routes, it then asks
+# about 13 nodes, 7 segments and, twice each, 12 connectors and W6's 2 other meanings. With empty ones,
+# it lists the segments, measures 2, and asks twice about each of 8 connectors.
+for finds_routes, call_count, expected in [(False, 58, CUT_LIST), (True, 29, FOUND_LIST)]:
     for at in range(call_count):
         for exception in ["RuntimeError", "SystemExit"]:
             code, printed, log = build.run(FAIL_ONCE.format(at=at, exception=exception), finds_routes)

@@ -46,6 +46,11 @@ for message, lengths in [(IMPOSSIBLE, ["0", "-201"]), (KEEPS_FAILING, [*not_whol
         run = with_last_segment(length, finds_routes=True)
         expect_no_list(run, message.replace("measuring wire {}", "loading the layout"), length)
 
+# Nor is a cell read against anything but a list of names.
+for names in ["None", "['A', None]", "['A', 1]"]:
+    run = build.run(f"Formboard.names = lambda board: {names}")
+    expect_no_list(run, KEEPS_FAILING.replace("measuring wire {}", "loading the layout"), names)
+
 # Any of these, taken as true or false, would decide whether a wire is refused.
 for found in ["1", "'no'", "None"]:
     run = build.run(f"Formboard.has_node = lambda board, name: {found}")
@@ -69,6 +74,7 @@ Formboard.connector = lambda board, name: {line} if name == {connector!r} else r
 expect_list(with_line("('B', 0)"), CUT_LIST)
 expect_no_list(with_line("('B', -1)"), IMPOSSIBLE.format("W1"), "a negative allowance")
 expect_no_list(with_line("('B', -1)", "P-2"), IMPOSSIBLE.format("W5"), "a whole cell's negative allowance")
+expect_no_list(with_line("('B', -1)", "P1"), IMPOSSIBLE.format("W6"), "another meaning's negative allowance")
 for line in ["('B', True)", "('B', 2.5)", "('B', '5')", "('B', None)", "('B', 2**63)", "(None, 5)", "False"]:
     expect_no_list(with_line(line), KEEPS_FAILING.format("W1"), line)
 
