@@ -144,7 +144,10 @@ pub fn measure_wires(board: Board, wires: [Wire], shows_routes: Bool = false) ->
     if wire.has_two_meanings() {
       others = survey(board, wire.name, [], wire.from.other_meaning(), wire.to.other_meaning())
       if namesakes.fault(wire, answer, others) is some(reason) { outcome = :refused(reason) }
+      proof namesakes.suits_both_meanings(wire, answer, others, routes)
     }
+
+    prove if outcome is :cut(length) { is_right_length(wire, length) }
 
     route = if shows_routes { outcomes.route_text(wire, answer, routes) } else { none }
     entries.push(Entry { wire, outcome, route })

@@ -1,7 +1,8 @@
 // A cell such as `J1-A` may be both the whole name of a connector and a pin of another. It goes by
 // the whole name, unless the other meaning would put the wire elsewhere or change its allowance.
 import ./board { Connector, Survey }
-import ./outcomes { Refusal }
+import ./network { Network }
+import ./outcomes { Refusal, extras, has_allowances, is_found_length }
 import ./wires { End, Wire }
 
 // The wire as it would be if each cell with two meanings were a pin.
@@ -39,7 +40,24 @@ pub fn fault(wire: Wire, survey: Survey, others: Survey) -> Refusal? {
       and survey.to.node(wire.to.connector) == pinned.to.node(wire.to.other_meaning())
   }
 
+  // Its allowances are the same too, wherever both meanings have them.
+  claim if result is none and has_allowances(wire, survey) and has_allowances(wire, pinned) {
+    extras(wire, survey) == extras(pinned_wire(wire), pinned)
+  }
+
   end_fault(wire.from, survey.from, others.from) else end_fault(wire.to, survey.to, others.to)
+}
+
+// Where the two meanings agree, a length that's right for one is right for the other.
+pub proof fn suits_both_meanings(wire: Wire, survey: Survey, others: Survey, routes: Network) {
+  spec pinned = pinned_survey(wire, survey, others)
+  claim if fault(wire, survey, others) is none and has_allowances(wire, pinned) {
+    every length: Int {
+      if is_found_length(wire, survey, routes.segments, length) {
+        is_found_length(pinned_wire(wire), pinned, routes.segments, length)
+      }
+    }
+  }
 }
 
 fn end_fault(end: End, connector: Connector, other: Connector) -> Refusal? {
