@@ -131,7 +131,11 @@ pub fn measure_wires(board: Board, wires: [Wire], shows_routes: Bool = false) ->
   routes = Network(if wires.any(wire => wire.route.is_empty()) { segments(board) } else { [] })
 
   var entries = List<Entry>()
-  for typed in wires {
+  for at, typed in wires {
+    invariant entries.size == at
+    invariant every done, entry in entries { entry.wire == on_board.read_wire(wires[done]) }
+    invariant every entry in entries { is_measured(entry) }
+
     wire = on_board.read_wire(typed)
     answer = survey(board, wire.name, wire.route, wire.from.connector, wire.to.connector)
     var outcome = if wire.route.is_empty() {
