@@ -74,5 +74,9 @@ pub fn Names.read_end(self, typed: End) -> End {
 }
 
 pub fn Names.read_wire(self, typed: Wire) -> Wire {
+  // Each end is read from its own cell, and the rest of the wire stays as it was typed.
+  claim result.from == @read_end(typed.from) and result.to == @read_end(typed.to)
+  claim Wire { ..result, from: typed.from, to: typed.to } == typed
+
   Wire { ..typed, from: @read_end(typed.from), to: @read_end(typed.to) }
 }
