@@ -6,6 +6,9 @@
    that such a cell is read as before, but also that no wire is lost (rule 5). So the file is
    rejected if a row's cells that both begin and end with a comma or a line break, spaces aside, hold
    a line break and seven commas between them.
+2. Should a quoted line break with fewer commas be a mistake too? A row that's typed with too few
+   cells, as `W3,20,,J1,"` after `W2,20,,J1,,P2,,,"`, is still hidden in a last column `note`. It can't
+   be told from a note of two lines, which the ticket says to read.
 
 ## What must always hold
 1. No wire is cut short. Its cut length is at least its segments, both allowances and its loops.
@@ -51,8 +54,8 @@
   there's nothing on one side of it. Spaces before that hyphen are dropped, so `S1 - 3` is `S1`.
 - With `--routes`, a refused wire shows no route.
 - Blank rows are skipped, even above the headings. Any other row needs a cell for each heading.
-- A wire list needn't end with a line break, so one that's cut off in its last cell or between rows
-  is read as it stands.
+- Neither file need end with a line break, so one that's cut off, and still has no mistake, is read
+  as it stands.
 - Names and gauges are compared exactly, even if they look alike, so `20` and `20 AWG` are two
   groups. Headings may be in any case, and spaces around a cell are dropped.
 - In both files, any of Unicode's spaces counts as a space, such as a no-break one.

@@ -120,9 +120,7 @@ connector would be taken to sit at the peg, and a line that puts it elsewhere is
 
 ## What's proved
 The proofs start once the wire list has been read, and stop before the list is laid out as text.
-They take the Python module's answers as they came. **Which part of a cell is the connector is only
-tested,** and each rule below is about the connector as it was read. For example, `P2-V-` and
-`P2-A-1` aren't read as pins of P2, so a typed route to them isn't checked against P2's node.
+They take the Python module's answers as they came.
 - The module is handed the layout file's contents. Each wire's outcome comes from a whole answer
   about its own route and connectors, however many crashes came between. An empty route is found
   from one whole list of the board's segments.
@@ -139,19 +137,22 @@ tested,** and each rule below is about the connector as it was read. For example
 - An empty route gets a length only if exactly one route joins its connectors. A wire is only told
   that no route joins them if none does.
 - A route that's found gives the same length or refusal as typing it would.
-- A pin changes neither a wire's length nor its refusal.
-- Splitting a cell loses nothing that was typed, and finds a pin just when there's something on each
-  side of the last hyphen.
+- Once the spaces around its hyphens are dropped, each cell means the longest of the module's names
+  that fits it. So one that only one name fits always means that connector. Dropping the spaces is
+  only tested.
+- Beyond choosing the connector, a pin changes neither a wire's length nor its refusal. Each wire
+  keeps its cells as they were read from the file.
 - Each wire that was read is in the list once: with its length under its own gauge, or among the
   refused. Within each group they're in the planner's order, and no gauge is listed without a wire.
 - Apart from `--help`, the command prints only that list, and at most once. The exit code is then 0
   with no refusals and 1 with some. If the list can't be made or written, the code is 2 or 3, and a
   write that fails may leave part of a list behind.
 
-A cell with a pin that's also a name on the board, such as `P-2`, is an exception. Its wire may be
-refused where these rules would give it a length, but any length that it gets is right for both
-meanings. The rules also take it that the module gives the same answer about a name each time, and
-the same length for a segment either way.
+A cell that's a whole name, and also a pin of the next longest, is an exception. Its wire may be
+refused for that, whatever these rules would give it. It only gets a length if both names sit at one
+node, and that length is right for both meanings if both have their allowances. The rules also take it
+that the module lists all its names, and gives the same answer about a name each time, and the same
+length for a segment either way.
 
 The proofs don't say that a run finishes, or when it may give up. They don't cover exit code 101,
 or the code for a wrong command line.
@@ -159,7 +160,8 @@ or the code for a wrong command line.
 **Checked on every call:** the module answers for both connectors and each node and segment of the
 route. Each length is a positive whole number, and not a float, a string or a bool, and so is each
 allowance, though it may be 0. Any other answer is never used. A wrong length that's positive and
-whole can't be told from a right one, and a segment that the module doesn't list can't be noticed.
+whole can't be told from a right one, and a name or a segment that the module doesn't list can't be
+noticed.
 
 **Checked on every run:** to find routes, the program first works out which segments are on no ring,
 and which parts of the board aren't joined. That work isn't proved, so it's checked against the
@@ -169,17 +171,20 @@ exit code 101.
 **Only tested:**
 - Reading both files, the Python module's geometry, and src/board.py, which passes it each route.
   That includes looking up each connector's line, and finding which are named after nodes.
+- That ditto marks can't lose a wire from full rows, and that a cell past the last heading is a
+  mistake. Every way to mark two rows is tried, as well as generated lists.
 - That a wire with exactly one route is never refused as having more. The search is compared with
   trying every way, on every board of five nodes and on generated boards of twelve.
-- That a cell that's also a name on the board is still cut where both meanings agree.
+- That a cell with two meanings is still cut where they agree, and that one that no name fits is
+  named as a label.
 - Laying the list out as text, the pins in From and To, the routes that `--routes` shows, the wording
   of its refusals and the order of its gauges. The printed lists of generated harnesses are compared
   with a plain model's.
 - That 50,000 empty routes on a board of 2,000 nodes take under a minute, in test/long_routes.py.
 - That a run carries on after a crash, and prints the same list. test/crashes.py kills the real
   Python process during a run of 50,000 wires. test/deaths.py has it die as it starts, is handed the
-  layout, loads, measures, looks up a connector and closes, and has its replacement die too. It also
-  has each call into the board raise an exception. Both include routes that miss a connector, and
-  test/deaths.py also has pins and compares the routes that are found.
+  layout, loads, lists its names, measures, looks up a connector and closes, and has its replacement
+  die too. It also has each call into the board raise an exception. Both include routes that miss a
+  connector, and test/deaths.py also has pins and compares the routes that are found.
 - That a module whose answers fail those checks stops the run with no list. test/wrong_answers.py
   alters the real module to give such answers.

@@ -1,4 +1,6 @@
 # Reviews
+The owner has since settled all seven questions below, and the one about `P-2`. README.md and NOTES.md
+give the rules as they now stand.
 
 ## 2027-01-07, after pins were added
 **No bug was found.** All of this was tried on the built program:
