@@ -6,7 +6,8 @@ import io
 import system
 import ./board { BadLayout, Geometry }
 import ./cut_list { CutList }
-import ./measure { GeometryFailed }
+import ./measure
+import ./questions { GeometryFailed }
 import ./wires { BadWireList, Wire }
 
 // Prints the length to cut each wire, grouped by gauge.
@@ -55,7 +56,7 @@ fn make_list(options: Options) -> CutList {
     }
   }
 
-  board = measure.open_board(io.read(options.layout.path()))
+  board = questions.open_board(io.read(options.layout.path()))
   wire_list = wires.parse(io.read_text(options.wires.path()))
   CutList.new(measure.measure_wires(board, wire_list, options.routes))
 }
@@ -63,7 +64,7 @@ fn make_list(options: Options) -> CutList {
 fn explain(failure: GeometryFailed) -> Text {
   task = if failure.wire is some(name) { "measuring wire {name}" } else { "loading the layout" }
   match failure.trouble {
-    :keeps_failing => "the geometry module failed {measure.max_tries} times in a row while {task}"
+    :keeps_failing => "the geometry module failed {questions.max_tries} times in a row while {task}"
     :impossible_answer => "the geometry module gave an impossible answer while {task}"
   }
 }

@@ -1,30 +1,12 @@
-// Asks the Python module about each wire's route and connectors, and asks again if it dies.
-import reopen
-import runtime
-import tasks
-import ./board { Board, Geometry, Segment, Survey }
+// Gives each wire its outcome, from what the Python module says about its route and connectors.
+import ./board { Board, Geometry, Survey }
 import ./cut_list { Entry }
 import ./names { Names }
 import ./namesakes { pinned_survey, pinned_wire }
 import ./network { Network }
 import ./outcomes { Outcome }
+import ./questions
 import ./wires { Wire }
-
-// A module that dies this many times in a row at one question would probably never answer it.
-pub const max_tries = 10
-
-pub type Trouble = keeps_failing | impossible_answer
-
-// `wire` is the one being measured, or none while the layout is first loaded and its names and
-// segments listed.
-pub data GeometryFailed { trouble: Trouble, wire: Text? }
-
-// Opens a board that's rebuilt after a crash. Only main's own task may call this.
-//
-// It's rebuilt from these same bytes, so a layout file that's edited during the run can't put two
-// boards' lengths in one list. A crash inside `after_crash` can't be caught, which is why
-// `Board.open` leaves the loading for later.
-pub fn open_board(layout: [u8]) -> Board { reopen.after_crash(() => Board.open(layout)) }
 
 // The entries are for just these wires, in order, with their cells read against the board's names.
 pub spec fn are_entries_for(entries: [Entry], wires: [Wire]) -> Bool {
@@ -124,11 +106,12 @@ pub fn measure_wires(board: Board, wires: [Wire], shows_routes: Bool = false) ->
     }
   }
 
-  load(board)
-  on_board = Names(names_of(board))
+  questions.load(board)
+  on_board = Names(questions.names(board))
 
   // A list of typed routes has no use for the rest of the board.
-  routes = Network(if wires.any(wire => wire.route.is_empty()) { segments(board) } else { [] })
+  routes =
+    Network(if wires.any(wire => wire.route.is_empty()) { questions.segments(board) } else { [] })
 
   var entries = List<Entry>()
   for at, typed in wires {
@@ -137,7 +120,7 @@ pub fn measure_wires(board: Board, wires: [Wire], shows_routes: Bool = false) ->
     invariant every entry in entries { is_measured(entry) }
 
     wire = on_board.read_wire(typed)
-    answer = survey(board, wire.name, wire.route, wire.from.connector, wire.to.connector)
+    answer = questions.survey(board, wire.name, wire.route, wire.from.connector, wire.to.connector)
     var outcome = if wire.route.is_empty() {
       outcomes.decide_found(wire, answer, routes)
     } else {
@@ -146,7 +129,8 @@ pub fn measure_wires(board: Board, wires: [Wire], shows_routes: Bool = false) ->
 
     // This outranks any other fault.
     if wire.has_two_meanings() {
-      others = survey(board, wire.name, [], wire.from.other_meaning(), wire.to.other_meaning())
+      others =
+        questions.survey(board, wire.name, [], wire.from.other_meaning(), wire.to.other_meaning())
       if namesakes.fault(wire, answer, others) is some(reason) { outcome = :refused(reason) }
       proof namesakes.suits_both_meanings(wire, answer, others, routes)
     }
@@ -158,56 +142,4 @@ pub fn measure_wires(board: Board, wires: [Wire], shows_routes: Bool = false) ->
   }
 
   entries
-}
-
-fn load(board: Board) {
-  match ask(none, () => board.load()) {
-    :ok => {}
-    :failed(mistake) => fail mistake
-    :malformed => fail GeometryFailed { trouble: :impossible_answer, wire: none }
-    :timed_out | :canceled => panic("nothing limits or cancels a run")
-  }
-}
-
-fn names_of(board: Board) -> List<Text> {
-  match ask(none, () => board.names()) {
-    :ok(answer) => answer
-    :failed(_) | :malformed => fail GeometryFailed { trouble: :impossible_answer, wire: none }
-    :timed_out | :canceled => panic("nothing limits or cancels a run")
-  }
-}
-
-fn segments(board: Board) -> List<Segment> {
-  match ask(none, () => board.segments()) {
-    :ok(answer) => answer
-    :failed(_) | :malformed => fail GeometryFailed { trouble: :impossible_answer, wire: none }
-    :timed_out | :canceled => panic("nothing limits or cancels a run")
-  }
-}
-
-fn survey(board: Board, wire: Str, route: [Text], from: Str, to: Str) -> Survey {
-  match ask(wire, () => board.survey(route, from, to)) {
-    :ok(answer) => answer
-
-    // The same bytes have already loaded, so they can't have a mistake after a crash.
-    :failed(_) | :malformed => fail GeometryFailed { trouble: :impossible_answer, wire }
-    :timed_out | :canceled => panic("nothing limits or cancels a run")
-  }
-}
-
-// A crash is a panic in the call that it interrupts, and the next call starts a new process. No
-// question changes the board, so each is safe to repeat.
-fn ask<R: Copy + Owned>(wire: Str?, question: concurrent fn() -> R) -> R {
-  for _ in 0..max_tries {
-    return tasks.isolated(question) catch tasks.StopReport(_) {
-      // A module that breaks a guarded claim is wrong, so its next answer can't be trusted either.
-      if runtime.last_stop()?.kind == "Ensures" {
-        fail GeometryFailed { trouble: :impossible_answer, wire }
-      }
-
-      continue
-    }
-  }
-
-  fail GeometryFailed { trouble: :keeps_failing, wire }
 }

@@ -1,7 +1,8 @@
 // A crash shows up as a panic in the call that it interrupts, so these tests panic in front of the
 // real Python module. test/crashes.py kills the real process.
 import sim
-import ./board { BadLayout, Connector, ConnectorLine }
+import ./board { BadLayout, Connector, ConnectorLine, Segment }
+import ./questions { GeometryFailed, open_board }
 import ./wires { End }
 
 const layout = "node A 0 0\nnode B 0 101\nnode C 0 303\nsegment A B\nsegment B C"
