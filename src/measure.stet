@@ -6,6 +6,7 @@ import ./namesakes { pinned_survey, pinned_wire }
 import ./network { Network }
 import ./outcomes { Outcome }
 import ./questions
+import ./right_lengths { has_allowances, is_length_for }
 import ./wires { Wire }
 
 // The entries are for just these wires, in order, with their cells read against the board's names.
@@ -63,7 +64,7 @@ pub spec fn is_right_length(wire: Wire, length: Int) -> Bool {
         any Geometry.survey(_, _, other_from, other_to) returned :ok(others) {
           other_from == wire.from.other_meaning()
             and other_to == wire.to.other_meaning()
-            and if outcomes.has_allowances(wire, pinned_survey(wire, answer, others)) {
+            and if has_allowances(wire, pinned_survey(wire, answer, others)) {
               is_length_for(pinned_wire(wire), pinned_survey(wire, answer, others), length)
             } else {
               true
@@ -72,22 +73,6 @@ pub spec fn is_right_length(wire: Wire, length: Int) -> Bool {
       } else {
         true
       }
-  }
-}
-
-// The module found this wire's whole route, which ends at its connectors, both allowances were
-// given, and the length is the least multiple of 5 mm that covers it.
-spec fn is_length_for(wire: Wire, answer: Survey, length: Int) -> Bool {
-  if wire.route.is_empty() {
-    any Geometry.segments(_) returned :ok(listed) {
-      outcomes.is_found_length(wire, answer, listed, length)
-    }
-  } else {
-    outcomes.is_on_board(answer)
-      and outcomes.ends_at_connectors(wire, answer)
-      and outcomes.has_allowances(wire, answer)
-      and length % 5 == 0
-      and length - 5 < outcomes.raw_length(wire, answer) <= length
   }
 }
 

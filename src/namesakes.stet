@@ -2,7 +2,8 @@
 // the whole name, unless the other meaning would put the wire elsewhere or change its allowance.
 import ./board { Connector, Survey }
 import ./network { Network }
-import ./outcomes { Refusal, extras, has_allowances, is_found_length }
+import ./outcomes { Refusal }
+import ./right_lengths { extras, has_allowances, is_found_length }
 import ./wires { End, Wire }
 
 // The wire as it would be if each cell with two meanings were a pin.
