@@ -99,7 +99,8 @@ fn heading(title: Str, count: Int) -> Text {
 fn explain(refused: Refused) -> Text {
   wire = refused.wire
   match refused.reason {
-    :two_meanings(name, pin_of) => "{name} is both a name on the board and a pin of {pin_of}"
+    :two_meanings(name, other_meaning) =>
+      "{name} is both a name on the board and a pin of {other_meaning}"
     :unknown_node(node) => "node {node} isn't on the board"
     :no_segment(start, end) => "no segment joins {start} and {end}"
     :wrong_ends => explain_ends(wire)

@@ -8,6 +8,8 @@ import ./board { BadLayout, Geometry }
 import ./cut_list { CutList }
 import ./measure
 import ./questions { GeometryFailed }
+import ./right_lengths { is_right_length }
+import ./two_meanings
 import ./wires { BadWireList, Wire }
 
 // Prints the length to cut each wire, grouped by gauge.
@@ -27,7 +29,7 @@ const no_list: u8 = 3
 spec fn is_list_for(list: CutList, planned: [Wire]) -> Bool {
   any measure.measure_wires(_, _, _) returned entries {
     measure.are_entries_for(entries, planned)
-      and (every entry in entries { measure.is_measured(entry) })
+      and (every entry in entries { measure.is_measured(entry.wire, entry.outcome) })
       and identical(list, CutList.new(entries))
   }
 }
@@ -52,7 +54,14 @@ fn make_list(options: Options) -> CutList {
   // neither short nor 5 mm over.
   claim if succeeds {
     every _, cuts in result.by_gauge {
-      every cut in cuts { measure.is_right_length(cut.wire, cut.length) }
+      every cut in cuts { is_right_length(cut.wire, cut.length) }
+    }
+  }
+
+  // If one of its cells has two meanings, that goes for both.
+  claim if succeeds {
+    every _, cuts in result.by_gauge {
+      every cut in cuts { two_meanings.is_right_for_both(cut.wire, cut.length) }
     }
   }
 

@@ -1341,7 +1341,7 @@ test "every pair of connectors is tried with an empty route" with scenarios {
   expect_model_list(planned)
 }
 
-test "every pair of pins is tried on connectors with and without a namesake" with scenarios {
+test "every pair of pins is tried on connectors with one meaning and with two" with scenarios {
   allowances: (u8?, u8?) = each((1, 2), (0, none), (none, 0), (none, none))
   names: List<Name> = [:a, :b, :p, :x]
   from = Connector.named(each(names))

@@ -2,11 +2,11 @@
 import ./board { Board, Geometry, Survey }
 import ./cut_list { Entry }
 import ./names { Names }
-import ./namesakes { pinned_survey, pinned_wire }
 import ./network { Network }
 import ./outcomes { Outcome }
 import ./questions
-import ./right_lengths { has_allowances, is_length_for }
+import ./right_lengths { asks_about, is_right_length }
+import ./two_meanings
 import ./wires { Wire }
 
 // The entries are for just these wires, in order, with their cells read against the board's names.
@@ -18,61 +18,24 @@ pub spec fn are_entries_for(entries: [Entry], wires: [Wire]) -> Bool {
 }
 
 // The module was asked about this wire's own route and connectors, and the outcome is what its
-// answer calls for.
-pub spec fn is_measured(entry: Entry) -> Bool {
-  any Geometry.survey(_, route, from, to) returned :ok(answer) {
-    route == entry.wire.route
-      and from == entry.wire.from.connector
-      and to == entry.wire.to.connector
-      and answer.is_possible_for(route)
-      and if route.is_empty() {
-        any Geometry.segments(_) returned :ok(listed) {
-          listed.all(segment => segment.length > 0)
-            and follows(entry, answer, outcomes.decide_found(entry.wire, answer, Network(listed)))
-        }
-      } else {
-        follows(entry, answer, outcomes.decide(entry.wire, answer))
-      }
+// answer calls for. A cell whose two meanings disagree comes before any other fault.
+pub spec fn is_measured(wire: Wire, outcome: Outcome) -> Bool {
+  any Geometry.survey(_, route, from, to) returned :ok(survey) {
+    asks_about(wire, route, from, to)
+      and survey.is_possible_for(route)
+      and ((outcome is :refused(reason) and two_meanings.is_checked(wire, survey, reason))
+        or (two_meanings.is_checked(wire, survey, none) and is_decided(wire, survey, outcome)))
   }
 }
 
-// The outcome is the one that was decided, unless a cell's two meanings disagree.
-spec fn follows(entry: Entry, answer: Survey, decided: Outcome) -> Bool {
-  if entry.wire.has_two_meanings() {
-    any Geometry.survey(_, _, from, to) returned :ok(others) {
-      from == entry.wire.from.other_meaning()
-        and to == entry.wire.to.other_meaning()
-        and match namesakes.fault(entry.wire, answer, others) {
-          some(reason) => entry.outcome == :refused(reason)
-          none => entry.outcome == decided
-        }
+spec fn is_decided(wire: Wire, survey: Survey, outcome: Outcome) -> Bool {
+  if wire.route.is_empty() {
+    any Geometry.segments(_) returned :ok(listed) {
+      listed.all(segment => segment.length > 0)
+        and outcome == outcomes.decide_found(wire, survey, Network(listed))
     }
   } else {
-    entry.outcome == decided
-  }
-}
-
-// The length is right by what the module said of this wire. If a cell could also be a pin of
-// another connector, it's right for that one too, so long as that has an allowance.
-pub spec fn is_right_length(wire: Wire, length: Int) -> Bool {
-  any Geometry.survey(_, route, from, to) returned :ok(answer) {
-    route == wire.route
-      and from == wire.from.connector
-      and to == wire.to.connector
-      and is_length_for(wire, answer, length)
-      and if wire.has_two_meanings() {
-        any Geometry.survey(_, _, other_from, other_to) returned :ok(others) {
-          other_from == wire.from.other_meaning()
-            and other_to == wire.to.other_meaning()
-            and if has_allowances(wire, pinned_survey(wire, answer, others)) {
-              is_length_for(pinned_wire(wire), pinned_survey(wire, answer, others), length)
-            } else {
-              true
-            }
-        }
-      } else {
-        true
-      }
+    outcome == outcomes.decide_typed(wire, survey)
   }
 }
 
@@ -82,12 +45,14 @@ pub fn measure_wires(board: Board, wires: [Wire], shows_routes: Bool = false) ->
 
   // Its outcome comes from a whole answer, however many others were cut off by a crash.
   claim if succeeds {
-    every entry in result { is_measured(entry) }
+    every entry in result { is_measured(entry.wire, entry.outcome) }
   }
 
   claim if succeeds {
     every entry in result {
-      if entry.outcome is :cut(length) { is_right_length(entry.wire, length) }
+      if entry.outcome is :cut(length) {
+        is_right_length(entry.wire, length) and two_meanings.is_right_for_both(entry.wire, length)
+      }
     }
   }
 
@@ -102,29 +67,22 @@ pub fn measure_wires(board: Board, wires: [Wire], shows_routes: Bool = false) ->
   for at, typed in wires {
     invariant entries.size == at
     invariant every done, entry in entries { entry.wire == on_board.read_wire(wires[done]) }
-    invariant every entry in entries { is_measured(entry) }
+    invariant every entry in entries { is_measured(entry.wire, entry.outcome) }
 
     wire = on_board.read_wire(typed)
-    answer = questions.survey(board, wire.name, wire.route, wire.from.connector, wire.to.connector)
-    var outcome = if wire.route.is_empty() {
-      outcomes.decide_found(wire, answer, routes)
-    } else {
-      outcomes.decide(wire, answer)
-    }
-
-    // This outranks any other fault.
-    if wire.has_two_meanings() {
-      others =
-        questions.survey(board, wire.name, [], wire.from.other_meaning(), wire.to.other_meaning())
-      if namesakes.fault(wire, answer, others) is some(reason) { outcome = :refused(reason) }
-      proof namesakes.suits_both_meanings(wire, answer, others, routes)
-    }
-
-    prove if outcome is :cut(length) { is_right_length(wire, length) }
-
-    route = if shows_routes { outcomes.route_text(wire, answer, routes) } else { none }
+    survey = questions.survey(board, wire.name, wire.route, wire.from.connector, wire.to.connector)
+    outcome = decide(board, wire, survey, routes)
+    route = if shows_routes { outcomes.route_text(wire, survey, routes) } else { none }
     entries.push(Entry { wire, outcome, route })
   }
 
   entries
+}
+
+fn decide(board: Board, wire: Wire, survey: Survey, routes: Network) -> Outcome {
+  if two_meanings.check(board, wire, survey) is some(reason) { return :refused(reason) }
+  if not wire.route.is_empty() { return outcomes.decide_typed(wire, survey) }
+
+  proof two_meanings.found_length_suits_both(wire, survey, routes)
+  outcomes.decide_found(wire, survey, routes)
 }

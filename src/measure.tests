@@ -18,9 +18,9 @@ fn measured() -> List<(outcomes.Outcome, Text?)> {
   found = Wire { ..wire("W4", ""), from: End("P1", none), to: End("A", 10) }
 
   // This takes two questions.
-  pinned = Wire { ..wire("W5", "A B"), to: End("P1-2", 10) }
+  two_meanings = Wire { ..wire("W5", "A B"), to: End("P1-2", 10) }
 
-  harness = [wire("W1", "A B"), wire("W2", "A C"), wire("W3", "C B A"), found, pinned]
+  harness = [wire("W1", "A B"), wire("W2", "A C"), wire("W3", "C B A"), found, two_meanings]
   measure_wires(open_board(layout), harness, shows_routes: true)
     .map(entry => (entry.outcome, entry.route))
 }

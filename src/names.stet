@@ -52,9 +52,9 @@ pub fn Names.read_end(self, typed: End) -> End {
   claim if any name in @all { fits(name, text) } {
     is_longest_fit(result.connector, @all, text, text.size + 1)
       and if result.connector == text {
-        is_longest_fit(result.pin_of, @all, text, text.size)
+        is_longest_fit(result.other_meaning, @all, text, text.size)
       } else {
-        result.pin_of is none
+        result.other_meaning is none
       }
   } else {
     result == typed
@@ -63,14 +63,14 @@ pub fn Names.read_end(self, typed: End) -> End {
   // A cell that only one name fits means that connector, and nothing else.
   claim every name in @all {
     if fits(name, text) and every other in @all { other == name or not fits(other, text) } {
-      result.connector == name and result.pin_of is none
+      result.connector == name and result.other_meaning is none
     }
   }
 
   cell = closed_up(typed.cell)
   connector = @longest_fit(cell, under: cell.size + 1) else return typed
-  pin_of = if connector == cell { @longest_fit(cell, under: cell.size) } else { none }
-  End { ..typed, connector, pin_of }
+  other_meaning = if connector == cell { @longest_fit(cell, under: cell.size) } else { none }
+  End { ..typed, connector, other_meaning }
 }
 
 pub fn Names.read_wire(self, typed: Wire) -> Wire {

@@ -3,7 +3,7 @@ const names: List<Text> = ["J1", "J1-A", "J1-A-1", "TB-1", "-", "Ø1"]
 // Returns a cell's connector, and the one that it could also be a pin of.
 fn meanings(cell: Str) -> (Text, Text?) {
   end = Names(names).read_end(End(cell, none))
-  (end.connector, end.pin_of)
+  (end.connector, end.other_meaning)
 }
 
 test "a whole name is paired with the next longest that fits" {

@@ -12,7 +12,7 @@ pub type Outcome = cut(Millimetres) | refused(Refusal)
 
 pub type Refusal =
   // The fault of a cell that's both a name on the board and a pin of another.
-  | two_meanings(name: Text, pin_of: Text)
+  | two_meanings(name: Text, other_meaning: Text)
   // The faults of a typed route.
   | unknown_node(Text)
   | no_segment(Text, Text)
@@ -26,7 +26,7 @@ pub type Refusal =
   | too_long
 
 // Decides about a wire whose route was typed.
-pub fn decide(wire: Wire, survey: Survey) -> Outcome {
+pub fn decide_typed(wire: Wire, survey: Survey) -> Outcome {
   require survey.on_board.size == wire.route.size, survey.segments.size == wire.route.size - 1
   require survey.segments.all(segment => segment is not some(length) or length > 0)
   require survey.from.is_possible(), survey.to.is_possible()
@@ -93,7 +93,7 @@ pub fn decide(wire: Wire, survey: Survey) -> Outcome {
   // A typed route is never refused for the faults of an empty one.
   claim result is not :refused(:unknown_connector(_) | :no_route | :several_routes)
 
-  // Namesakes are looked at separately.
+  // Only two_meanings.stet gives this refusal.
   claim result is not :refused(:two_meanings(_, _))
 
   if survey.on_board.find(false) is some(at) { return :refused(:unknown_node(wire.route[at])) }
@@ -160,7 +160,8 @@ pub proof fn found_is_as_typed(
     and routes.search(from, to) == :only(found)
   require typed.is_possible_for(found.nodes), typed.from == survey.from, typed.to == survey.to
   require not typed.on_board.has(false), typed.segments == found.lengths.map(length => some(length))
-  claim decide_found(wire, survey, routes) == decide(Wire { ..wire, route: found.nodes }, typed)
+  claim decide_found(wire, survey, routes)
+    == decide_typed(Wire { ..wire, route: found.nodes }, typed)
 }
 
 // A wire's pins change neither its length nor its refusal.
@@ -176,7 +177,7 @@ pub proof fn pins_are_ignored(wire: Wire, survey: Survey, routes: Network) {
   claim if wire.route.is_empty() {
     decide_found(wire, survey, routes) == decide_found(bare, survey, routes)
   } else {
-    decide(wire, survey) == decide(bare, survey)
+    decide_typed(wire, survey) == decide_typed(bare, survey)
   }
 }
 

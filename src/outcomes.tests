@@ -20,29 +20,31 @@ fn on_known_nodes(segments: List<Int?>) -> Survey {
 }
 
 test "segments, allowances and loops are added, and then rounded up" {
-  expect decide(wire, on_known_nodes([500, 1])) == :cut(705)
-  expect decide(wire, on_known_nodes([500, 2])) == :cut(710)
+  expect decide_typed(wire, on_known_nodes([500, 1])) == :cut(705)
+  expect decide_typed(wire, on_known_nodes([500, 2])) == :cut(710)
 }
 
 test "a route of one node is a jumper" {
-  expect decide(Wire { ..wire, route: ["A"] }, on_known_nodes([])) == :cut(205)
+  expect decide_typed(Wire { ..wire, route: ["A"] }, on_known_nodes([])) == :cut(205)
 }
 
 test "the first pair of nodes that no segment joins is named" {
-  expect decide(wire, on_known_nodes([500, none])) == :refused(:no_segment("B", "C"))
-  expect decide(wire, on_known_nodes([none, none])) == :refused(:no_segment("A", "B"))
+  expect decide_typed(wire, on_known_nodes([500, none])) == :refused(:no_segment("B", "C"))
+  expect decide_typed(wire, on_known_nodes([none, none])) == :refused(:no_segment("A", "B"))
 }
 
 test "the first of several unknown nodes is named" {
-  expect decide(wire, survey_of([true, false, false], [none, none])) == :refused(:unknown_node("B"))
-  expect decide(wire, survey_of([false, true, false], [none, none])) == :refused(:unknown_node("A"))
+  expect decide_typed(wire, survey_of([true, false, false], [none, none]))
+    == :refused(:unknown_node("B"))
+  expect decide_typed(wire, survey_of([false, true, false], [none, none]))
+    == :refused(:unknown_node("A"))
 }
 
 test "an unknown node is named before a missing segment" {
   survey = survey_of([true, true, false], [none, none])
-  expect decide(wire, survey) == :refused(:unknown_node("C"))
+  expect decide_typed(wire, survey) == :refused(:unknown_node("C"))
 }
 
 test "a length that's too large to hold is refused" {
-  expect decide(wire, on_known_nodes([Int.max_value(), 1])) == :refused(:too_long)
+  expect decide_typed(wire, on_known_nodes([Int.max_value(), 1])) == :refused(:too_long)
 }

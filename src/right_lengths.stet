@@ -4,6 +4,17 @@ import ./board { Connector, Geometry, Segment, Survey }
 import ./network { Found, is_only_route }
 import ./wires { End, Wire }
 
+// The length is right by what the module said of this wire's own route and connectors.
+pub spec fn is_right_length(wire: Wire, length: Int) -> Bool {
+  any Geometry.survey(_, route, from, to) returned :ok(survey) {
+    asks_about(wire, route, from, to) and is_length_for(wire, survey, length)
+  }
+}
+
+pub spec fn asks_about(wire: Wire, route: [Text], from: Str, to: Str) -> Bool {
+  route == wire.route and from == wire.from.connector and to == wire.to.connector
+}
+
 pub spec fn is_length_for(wire: Wire, survey: Survey, length: Int) -> Bool {
   if wire.route.is_empty() {
     any Geometry.segments(_) returned :ok(listed) { is_found_length(wire, survey, listed, length) }

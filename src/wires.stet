@@ -8,8 +8,9 @@ pub data End {
   cell: Text,
   // The name that it goes by. That's a label's, until `Names.read_end` finds one on the board.
   connector: Text,
-  // If the whole cell is a name on the board, the next longest one that fits it.
-  pin_of: Text? = none,
+  // If the whole cell is a name on the board, the next longest one that fits it. See
+  // two_meanings.stet.
+  other_meaning: Text? = none,
   // This is none if its cell is empty, which leaves it to the layout.
   allowance: Millimetres?,
 }
@@ -17,7 +18,7 @@ pub data End {
 // Reads a cell as a label, whose pin follows its last hyphen.
 pub fn End.new(cell: Str, allowance: Millimetres?) -> End {
   // Nothing that was typed is lost.
-  claim result.cell == cell and result.allowance == allowance and result.pin_of is none
+  claim result.cell == cell and result.allowance == allowance and result.other_meaning is none
 
   // It has a pin just when there's something on each side of its last hyphen.
   claim (result.connector == cell)
@@ -32,9 +33,6 @@ pub fn End.new(cell: Str, allowance: Millimetres?) -> End {
   End { cell, connector, allowance }
 }
 
-// The other connector that the cell could mean, or its own if there's no other.
-pub fn End.other_meaning(self) -> Text { @pin_of else @connector }
-
 pub data Wire {
   name: Text,
   gauge: Text,
@@ -44,8 +42,6 @@ pub data Wire {
   to: End,
   loops: List<Millimetres> = [],
 }
-
-pub fn Wire.has_two_meanings(self) -> Bool { @from.pin_of is not none or @to.pin_of is not none }
 
 // The typed route's first and last nodes, which are the same if it has only one.
 pub fn Wire.route_ends(self) -> (Str, Str) {
