@@ -1,8 +1,8 @@
 import ./wires { End }
 
 fn entry(name: Str, gauge: Str, outcome: Outcome) -> Entry {
-  from = End("J1", 0)
-  to = End("J2", 0)
+  from = End { cell: "J1", connector: "J1", allowance: 0 }
+  to = End { cell: "J2", connector: "J2", allowance: 0 }
   Entry { wire: Wire { name, gauge, route: ["A"], from, to }, outcome }
 }
 
@@ -42,7 +42,7 @@ test "a line break in a name or a gauge can't add a line to the list" {
 
 test "a line break in a connector can't add a line to a refusal" {
   wire = entry("W1", "20", :cut(5)).wire
-  broken = Wire { ..wire, to: End("S1\nW2", 0) }
+  broken = Wire { ..wire, to: End { cell: "S1\nW2", connector: "S1\nW2", allowance: 0 } }
   list = CutList.new([Entry { wire: broken, outcome: :refused(:wrong_ends) }])
   expect list.text().count("\n") == 2
 }

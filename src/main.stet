@@ -10,7 +10,7 @@ import ./measure
 import ./questions { GeometryFailed }
 import ./right_lengths { is_right_length }
 import ./two_meanings
-import ./wires { BadWireList, Wire }
+import ./wire_list { BadWireList, ListedWire }
 
 // Prints the length to cut each wire, grouped by gauge.
 data Options {
@@ -26,7 +26,7 @@ const bad_input: u8 = 2
 const no_list: u8 = 3
 
 // The list is made of just these wires, each with the outcome that its own survey calls for.
-spec fn is_list_for(list: CutList, planned: [Wire]) -> Bool {
+spec fn is_list_for(list: CutList, planned: [ListedWire]) -> Bool {
   any measure.measure_wires(_, _, _) returned entries {
     measure.are_entries_for(entries, planned)
       and (every entry in entries { measure.is_measured(entry.wire, entry.outcome) })
@@ -45,7 +45,7 @@ fn make_list(options: Options) -> CutList {
   claim if succeeds {
     any io.read_text(path, _) returned text {
       path == options.wires.path()
-        and wires.parse(text) returns planned
+        and wire_list.parse(text) returns planned
         and is_list_for(result, planned)
     }
   }
@@ -66,8 +66,8 @@ fn make_list(options: Options) -> CutList {
   }
 
   board = questions.open_board(io.read(options.layout.path()))
-  wire_list = wires.parse(io.read_text(options.wires.path()))
-  CutList.new(measure.measure_wires(board, wire_list, options.routes))
+  wires = wire_list.parse(io.read_text(options.wires.path()))
+  CutList.new(measure.measure_wires(board, wires, options.routes))
 }
 
 fn explain(failure: GeometryFailed) -> Text {

@@ -7,13 +7,14 @@ import ./outcomes { Outcome }
 import ./questions
 import ./right_lengths { asks_about, is_right_length }
 import ./two_meanings
+import ./wire_list { ListedWire }
 import ./wires { Wire }
 
 // The entries are for just these wires, in order, with their cells read against the board's names.
-pub spec fn are_entries_for(entries: [Entry], wires: [Wire]) -> Bool {
+pub spec fn are_entries_for(entries: [Entry], wires: [ListedWire]) -> Bool {
   entries.size == wires.size
-    and any Geometry.names(_) returned :ok(listed) {
-      every at, entry in entries { entry.wire == Names(listed).read_wire(wires[at]) }
+    and any Geometry.names(_) returned :ok(on_board) {
+      every at, entry in entries { entry.wire == Names(on_board).resolve_wire(wires[at]) }
     }
 }
 
@@ -39,7 +40,7 @@ spec fn is_decided(wire: Wire, survey: Survey, outcome: Outcome) -> Bool {
   }
 }
 
-pub fn measure_wires(board: Board, wires: [Wire], shows_routes: Bool = false) -> List<Entry> {
+pub fn measure_wires(board: Board, wires: [ListedWire], shows_routes: Bool = false) -> List<Entry> {
   // Each wire has one entry, in the planner's order.
   claim if succeeds { are_entries_for(result, wires) }
 
@@ -64,12 +65,12 @@ pub fn measure_wires(board: Board, wires: [Wire], shows_routes: Bool = false) ->
     Network(if wires.any(wire => wire.route.is_empty()) { questions.segments(board) } else { [] })
 
   var entries = List<Entry>()
-  for at, typed in wires {
+  for at, listed in wires {
     invariant entries.size == at
-    invariant every done, entry in entries { entry.wire == on_board.read_wire(wires[done]) }
+    invariant every done, entry in entries { entry.wire == on_board.resolve_wire(wires[done]) }
     invariant every entry in entries { is_measured(entry.wire, entry.outcome) }
 
-    wire = on_board.read_wire(typed)
+    wire = on_board.resolve_wire(listed)
     survey = questions.survey(board, wire.name, wire.route, wire.from.connector, wire.to.connector)
     outcome = decide(board, wire, survey, routes)
     route = if shows_routes { outcomes.route_text(wire, survey, routes) } else { none }

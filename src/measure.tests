@@ -2,25 +2,34 @@
 // real Python module. test/crashes.py kills the real process.
 import sim
 import ./board { BadLayout, Connector, ConnectorLine, Segment }
+import ./lengths { Millimetres }
 import ./questions { GeometryFailed, open_board }
-import ./wires { End }
+import ./wire_list { ListedEnd }
 
 const layout = "node A 0 0\nnode B 0 101\nnode C 0 303\nsegment A B\nsegment B C"
   + "\nconnector P1 C 32\nconnector P1-2 B 32"
 
-fn wire(name: Str, route: Str) -> Wire {
-  end = End("J1", 10)
-  Wire { name, gauge: "20", route: route.words().map(node => copy node), from: end, to: end }
+fn end(cell: Str, allowance: Millimetres?) -> ListedEnd { ListedEnd { cell, allowance } }
+
+fn wire(name: Str, route: Str) -> ListedWire {
+  label = end("J1", 10)
+  ListedWire {
+    name,
+    gauge: "20",
+    route: route.words().map(node => copy node),
+    from: label,
+    to: label,
+  }
 }
 
 // Returns each wire's outcome and route.
 fn measured() -> List<(outcomes.Outcome, Text?)> {
-  found = Wire { ..wire("W4", ""), from: End("P1", none), to: End("A", 10) }
+  found = ListedWire { ..wire("W4", ""), from: end("P1", none), to: end("A", 10) }
 
-  // This takes two questions.
-  two_meanings = Wire { ..wire("W5", "A B"), to: End("P1-2", 10) }
+  // P1-2 has two meanings, which takes a second question.
+  asked_twice = ListedWire { ..wire("W5", "A B"), to: end("P1-2", 10) }
 
-  harness = [wire("W1", "A B"), wire("W2", "A C"), wire("W3", "C B A"), found, two_meanings]
+  harness = [wire("W1", "A B"), wire("W2", "A C"), wire("W3", "C B A"), found, asked_twice]
   measure_wires(open_board(layout), harness, shows_routes: true)
     .map(entry => (entry.outcome, entry.route))
 }
@@ -111,8 +120,8 @@ test "the segments aren't asked for if every route is typed" {
 }
 
 test "a wire whose cells have one meaning is asked about once" {
-  to = End(each("J1", "P1-3"), 10)
-  _ = measure_wires(open_board(layout), [Wire { ..wire("W1", "A B"), to }])
+  to = end(each("J1", "P1-3"), 10)
+  _ = measure_wires(open_board(layout), [ListedWire { ..wire("W1", "A B"), to }])
   expect Geometry.survey.calls.size == 1
 }
 

@@ -1,6 +1,7 @@
 // Works out which connector a `from` or `to` cell means. Names and pins may both have hyphens, so
 // only the names on the board can show where one stops and the other starts.
 import unicode
+import ./wire_list { ListedEnd, ListedWire }
 import ./wires { End, Wire }
 
 // The names of the board's nodes and connectors. Their sizes spare a cell that has many hyphens
@@ -44,11 +45,26 @@ fn Names.longest_fit(self, text: Str, under: Int) -> Text? {
   none
 }
 
-pub fn Names.read_end(self, typed: End) -> End {
-  spec text = closed_up(typed.cell)
-  claim result.cell == typed.cell and result.allowance == typed.allowance
+// A cell that no name fits is a label, whose pin follows its last hyphen.
+fn label_of(cell: Str) -> Text {
+  // It has a pin just when there's something on each side of its last hyphen.
+  claim (result == cell)
+    == (cell.bytes.find_last('-') is not some(at) or at == 0 or at == cell.size - 1)
 
-  // The connector is the longest name that fits. If there's none, the cell stays a label.
+  (before, pin) = cell.cut_last('-')
+  if before.is_empty() or (pin else "").is_empty() { return cell }
+
+  (label, _) = unicode.split_suffix_where(before, char => char.is_space())
+  label
+}
+
+pub fn Names.resolve_end(self, listed: ListedEnd) -> End {
+  spec text = closed_up(listed.cell)
+
+  // Nothing that was typed is lost.
+  claim result.cell == listed.cell and result.allowance == listed.allowance
+
+  // The connector is the longest name that fits. If there's none, the cell is a label.
   claim if any name in @all { fits(name, text) } {
     is_longest_fit(result.connector, @all, text, text.size + 1)
       and if result.connector == text {
@@ -57,7 +73,7 @@ pub fn Names.read_end(self, typed: End) -> End {
         result.other_meaning is none
       }
   } else {
-    result == typed
+    result.connector == label_of(listed.cell) and result.other_meaning is none
   }
 
   // A cell that only one name fits means that connector, and nothing else.
@@ -67,16 +83,20 @@ pub fn Names.read_end(self, typed: End) -> End {
     }
   }
 
-  cell = closed_up(typed.cell)
-  connector = @longest_fit(cell, under: cell.size + 1) else return typed
-  other_meaning = if connector == cell { @longest_fit(cell, under: cell.size) } else { none }
-  End { ..typed, connector, other_meaning }
+  ListedEnd { cell, allowance } = listed
+  closed = closed_up(cell)
+  connector = @longest_fit(closed, under: closed.size + 1)
+    else return End { cell, connector: label_of(cell), allowance }
+  other_meaning = if connector == closed { @longest_fit(closed, under: closed.size) } else { none }
+  End { cell, connector, other_meaning, allowance }
 }
 
-pub fn Names.read_wire(self, typed: Wire) -> Wire {
-  // Each end is read from its own cell, and the rest of the wire stays as it was typed.
-  claim result.from == @read_end(typed.from) and result.to == @read_end(typed.to)
-  claim Wire { ..result, from: typed.from, to: typed.to } == typed
+pub fn Names.resolve_wire(self, listed: ListedWire) -> Wire {
+  // Each end comes from its own cell, and the rest of the wire stays as it was typed.
+  claim result.from == @resolve_end(listed.from) and result.to == @resolve_end(listed.to)
+  claim result.name == listed.name and result.gauge == listed.gauge
+  claim result.route == listed.route and result.loops == listed.loops
 
-  Wire { ..typed, from: @read_end(typed.from), to: @read_end(typed.to) }
+  ListedWire { name, gauge, route, from, to, loops } = listed
+  Wire { name, gauge, route, from: @resolve_end(from), to: @resolve_end(to), loops }
 }

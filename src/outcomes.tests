@@ -5,8 +5,8 @@ const wire = Wire {
   name: "W1",
   gauge: "20",
   route: ["A", "B", "C"],
-  from: End("J1", 21),
-  to: End("J2", 32),
+  from: End { cell: "J1", connector: "J1", allowance: 21 },
+  to: End { cell: "J2", connector: "J2", allowance: 32 },
   loops: [100, 51],
 }
 

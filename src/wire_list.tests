@@ -1,6 +1,6 @@
 import random
 
-const heading = "wire,gauge,route,from,from_allowance,to,to_allowance,loops\n"
+pub const heading = "wire,gauge,route,from,from_allowance,to,to_allowance,loops\n"
 
 // Returns what's wrong with a wire list.
 fn complaint(text: Str) -> Text {
@@ -8,18 +8,18 @@ fn complaint(text: Str) -> Text {
   "nothing"
 }
 
-const first_wire = Wire {
+const first_wire = ListedWire {
   name: "W1",
   gauge: "20 AWG",
   route: ["A", "B", "C"],
-  from: End("J1", 25),
-  to: End("J2", 0),
+  from: ListedEnd { cell: "J1", allowance: 25 },
+  to: ListedEnd { cell: "J2", allowance: 0 },
   loops: [100, 50],
 }
 
 test "a row becomes a wire" {
   expect parse(heading + "W1,20 AWG,A B C,J1,25,J2,0,100+50\n") == [first_wire]
-  expect parse(heading + "W1,20 AWG,A B C,J1,25,J2,0,") == [Wire { ..first_wire, loops: [] }]
+  expect parse(heading + "W1,20 AWG,A B C,J1,25,J2,0,") == [ListedWire { ..first_wire, loops: [] }]
   expect parse(heading).is_empty()
 }
 
@@ -58,35 +58,13 @@ test "only the route, the allowances and the loops may be empty" {
 test "an empty route is left to the board" {
   empty = each("", " ", "\u{a0}")
   expect parse(heading + "W1,20 AWG,{empty},J1,25,J2,0,100+50")
-    == [Wire { ..first_wire, route: [] }]
+    == [ListedWire { ..first_wire, route: [] }]
 }
 
 test "an empty allowance is left to the layout, and isn't 0" {
   empty = each("", " ", "\u{a0}")
   expect parse(heading + "W1,20 AWG,A B C,J1,{empty},J2,0,100+50")
-    == [Wire { ..first_wire, from: End("J1", none) }]
-}
-
-fn end_of(cell: Str) -> End { parse(heading + "W1,20,,{cell},,J2,,")[0].from }
-
-test "a label's pin follows its last hyphen, and spaces aren't part of its name" {
-  (cell, connector) = each(
-    ("J1-3", "J1"),
-    ("J1-3-4", "J1-3"),
-    ("J1--3", "J1-"),
-    ("--3", "-"),
-    ("P2-shield 2", "P2"),
-    ("Ø1-é", "Ø1"),
-    ("J1 - 3", "J1"),
-    ("J1\u{a0}-3", "J1"),
-  )
-  end = end_of(" {cell} ")
-  expect end.connector == connector and end.cell == cell
-}
-
-test "a label has no pin unless there's something on each side of its last hyphen" {
-  cell = each("J1", "J1-", "-3", "-", "--", "J1-3-", "J1\u{2013}3")
-  expect end_of(" {cell} ") == End { cell, connector: cell, allowance: none }
+    == [ListedWire { ..first_wire, from: ListedEnd { cell: "J1", allowance: none } }]
 }
 
 test "a length is never guessed" {
@@ -173,18 +151,11 @@ test "only spaces may be to the right of the last heading" {
   expect complaint("{start},{blank},0") == "2: {spilled_cell}"
 }
 
-// Any connector may have a pin. A label with a hyphen needs a pin, or it would be read as having
-// one.
-fn listable_end(end: End) -> End {
-  connector = "({end.connector})"
-  has_pin = not end.cell.is_empty() or connector.contains("-")
-  pin = if has_pin { "-{end.cell.replace("-", "")}." } else { "" }
-  End { cell: connector + pin, connector, allowance: end.allowance }
-}
+fn listable_end(end: ListedEnd) -> ListedEnd { ListedEnd { ..end, cell: "({end.cell})" } }
 
 // Makes any generated wire one that a planner could list, with a name of its own.
-fn listable(number: Int, wire: Wire) -> Wire {
-  Wire {
+fn listable(number: Int, wire: ListedWire) -> ListedWire {
+  ListedWire {
     ..wire,
     name: "#{number} {wire.name}.",
     gauge: "({wire.gauge})",
@@ -194,9 +165,9 @@ fn listable(number: Int, wire: Wire) -> Wire {
   }
 }
 
-fn allowance_cell(end: End) -> Text { end.allowance.map(length => "{length}") else "" }
+fn allowance_cell(end: ListedEnd) -> Text { end.allowance.map(length => "{length}") else "" }
 
-fn cells_of(wire: Wire) -> List<Text> {
+fn cells_of(wire: ListedWire) -> List<Text> {
   [
     wire.name,
     wire.gauge,
@@ -235,7 +206,7 @@ fn model_hides_a_row(cells: [Text]) -> Bool {
 }
 
 test "every wire is read back, whatever the other columns and their order" (
-  drawn: List<Wire>,
+  drawn: List<ListedWire>,
   others: List<(OtherColumn, Text)>,
   seed: u32,
 ) {
@@ -245,7 +216,7 @@ test "every wire is read back, whatever the other columns and their order" (
   rng.shuffle(edit order)
 
   var text = line_of(titles, order)
-  var listed = List<Wire>()
+  var listed = List<ListedWire>()
   for number, wire in drawn {
     var cells = cells_of(listable(number, wire)) + others.map(other => other.1)
     line = text.count("\n") + 1
