@@ -5,11 +5,38 @@ import ./lengths { Millimetres }
 import ./outcomes { Outcome, Refusal }
 import ./wires { Wire }
 
-// `route` is only kept if it's to be shown, since found routes can far outweigh both files.
-pub data Entry { wire: Wire, outcome: Outcome, route: Text? = none }
+pub type Entry = cut(Cut) | refused(Refused)
 
 pub data Cut { wire: Wire, length: Millimetres, route: Text? }
 pub data Refused { wire: Wire, reason: Refusal }
+
+// The route is only kept if it's to be shown, since found routes can far outweigh both files.
+pub fn Entry.new(take wire: Wire, outcome: Outcome, shows_routes: Bool) -> Entry {
+  claim result.wire() == old wire and result.has_outcome(outcome)
+
+  match outcome {
+    :cut(length, nodes) => {
+      route = if shows_routes { nodes.join(" ") } else { none }
+      :cut(Cut { wire, length, route })
+    }
+    :refused(reason) => :refused(Refused { wire, reason })
+  }
+}
+
+pub spec fn Entry.wire(self) -> Wire {
+  match self {
+    :cut(cut) => cut.wire
+    :refused(refused) => refused.wire
+  }
+}
+
+// It has that outcome's length, or its reason for refusing the wire.
+pub spec fn Entry.has_outcome(self, outcome: Outcome) -> Bool {
+  match outcome {
+    :cut(length, _) => self is :cut(cut) and cut.length == length
+    :refused(reason) => self is :refused(refused) and refused.reason == reason
+  }
+}
 
 pub type CutList {
   pub readonly by_gauge: Map<Text, List<Cut>>,
@@ -19,10 +46,9 @@ pub type CutList {
 pub fn CutList.new(entries: [Entry]) -> CutList {
   // No wire is left off the list.
   claim every entry in entries {
-    match entry.outcome {
-      :cut(length) => result.by_gauge.get(entry.wire.gauge) is some(group)
-        and group.has(Cut { wire: entry.wire, length, route: entry.route })
-      :refused(reason) => result.refused.has(Refused { wire: entry.wire, reason })
+    match entry {
+      :cut(cut) => result.by_gauge.get(cut.wire.gauge) is some(group) and group.has(cut)
+      :refused(refused) => result.refused.has(refused)
     }
   }
 
@@ -38,16 +64,10 @@ pub fn CutList.new(entries: [Entry]) -> CutList {
 
   // Only a wire that was given a length is listed with one, and only a refused one as refused.
   claim every _, group in result.by_gauge {
-    every cut in group {
-      entries.has(Entry { wire: cut.wire, outcome: :cut(cut.length), route: cut.route })
-    }
+    every cut in group { entries.has(:cut(cut)) }
   }
 
-  claim every refused in result.refused {
-    any entry in entries {
-      entry.wire == refused.wire and entry.outcome == :refused(refused.reason)
-    }
-  }
+  claim every refused in result.refused { entries.has(:refused(refused)) }
 
   CutList {
     by_gauge: entries.filter_map(as_cut).group_by(cut => cut.wire.gauge),
@@ -56,30 +76,29 @@ pub fn CutList.new(entries: [Entry]) -> CutList {
 }
 
 fn as_cut(entry: Entry) -> Cut? {
-  if entry.outcome is :cut(length) {
-    Cut { wire: entry.wire, length, route: entry.route }
-  } else {
-    none
-  }
+  if entry is :cut(cut) { cut } else { none }
 }
 
 fn as_refused(entry: Entry) -> Refused? {
-  if entry.outcome is :refused(reason) { Refused { wire: entry.wire, reason } } else { none }
+  if entry is :refused(refused) { refused } else { none }
 }
 
-pub fn CutList.text(self) -> Text {
-  var sections = @by_gauge.map((gauge, cuts) => gauge_section(gauge, cuts))
+pub fn CutList.text(self, shows_routes: Bool) -> Text {
+  var sections = @by_gauge.map((gauge, cuts) => gauge_section(gauge, cuts, shows_routes))
   if not @refused.is_empty() { sections.push(refused_section(@refused)) }
   sections.join("\n")
 }
 
-fn gauge_section(gauge: Str, cuts: [Cut]) -> Text {
+fn gauge_section(gauge: Str, cuts: [Cut], shows_routes: Bool) -> Text {
   var rows: List<List<Text>> = [["Wire", "Cut mm", "From", "To"]]
-  if cuts.any(cut => cut.route is not none) { rows[0].push("Route") }
+  if shows_routes { rows[0].push("Route") }
 
   for cut in cuts {
     var row: List<Text> = [cut.wire.name, "{cut.length}", cut.wire.from.cell, cut.wire.to.cell]
-    if cut.route is some(route) { row.push(route) }
+    if shows_routes {
+      row.push(cut.route else panic("a route that's to be shown was kept"))
+    }
+
     rows.push(row)
   }
 

@@ -29,7 +29,7 @@ const no_list: u8 = 3
 spec fn is_list_for(list: CutList, planned: [ListedWire]) -> Bool {
   any measure.measure_wires(_, _, _) returned entries {
     measure.are_entries_for(entries, planned)
-      and (every entry in entries { measure.is_measured(entry.wire, entry.outcome) })
+      and (every entry in entries { measure.is_measured(entry) })
       and identical(list, CutList.new(entries))
   }
 }
@@ -88,7 +88,9 @@ fn main() -> u8 {
   claim io.write_stdout.calls.size <= 1
   claim before io.write_stdout(printed) {
     any cli.read<Options>(_, _, _, _, _) returned options {
-      any make_list(given) returned list { given == options and printed == list.text().bytes }
+      any make_list(given) returned list {
+        given == options and printed == list.text(options.routes).bytes
+      }
     }
   }
 
@@ -112,7 +114,9 @@ fn main() -> u8 {
     }
   }
 
-  io.write_stdout(list.text()) catch e { return report(no_list, "the list is incomplete: {e}") }
+  io.write_stdout(list.text(options.routes)) catch e {
+    return report(no_list, "the list is incomplete: {e}")
+  }
 
   if list.refused.is_empty() { return 0 }
   report(some_refused, "refused {list.refused.size.with_noun("wire", "wires")}")

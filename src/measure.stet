@@ -14,46 +14,57 @@ import ./wires { Wire }
 pub spec fn are_entries_for(entries: [Entry], wires: [ListedWire]) -> Bool {
   entries.size == wires.size
     and any Geometry.names(_) returned :ok(on_board) {
-      every at, entry in entries { entry.wire == Names(on_board).resolve_wire(wires[at]) }
+      every at, entry in entries { entry.wire() == Names(on_board).resolve_wire(wires[at]) }
     }
 }
 
-// The module was asked about this wire's own route and connectors, and the outcome is what its
+// The module was asked about this wire's own route and connectors, and the entry has what its
 // answer calls for. A cell whose two meanings disagree comes before any other fault.
-pub spec fn is_measured(wire: Wire, outcome: Outcome) -> Bool {
+pub spec fn is_measured(entry: Entry) -> Bool {
+  wire = entry.wire()
   any Geometry.survey(_, route, from, to) returned :ok(survey) {
     asks_about(wire, route, from, to)
       and survey.is_possible_for(route)
-      and ((outcome is :refused(reason) and two_meanings.is_checked(wire, survey, reason))
-        or (two_meanings.is_checked(wire, survey, none) and is_decided(wire, survey, outcome)))
+      and ((entry is :refused(refused) and two_meanings.is_checked(wire, survey, refused.reason))
+        or (two_meanings.is_checked(wire, survey, none) and is_decided(entry, survey)))
   }
 }
 
-spec fn is_decided(wire: Wire, survey: Survey, outcome: Outcome) -> Bool {
+spec fn is_decided(entry: Entry, survey: Survey) -> Bool {
+  wire = entry.wire()
   if wire.route.is_empty() {
     any Geometry.segments(_) returned :ok(listed) {
       listed.all(segment => segment.length > 0)
-        and outcome == outcomes.decide_found(wire, survey, Network(listed))
+        and entry.has_outcome(outcomes.decide_found(wire, survey, Network(listed)))
     }
   } else {
-    outcome == outcomes.decide_typed(wire, survey)
+    entry.has_outcome(outcomes.decide_typed(wire, survey))
   }
 }
 
-pub fn measure_wires(board: Board, wires: [ListedWire], shows_routes: Bool = false) -> List<Entry> {
+pub fn measure_wires(
+  board: Board,
+  take wires: List<ListedWire>,
+  shows_routes: Bool = false,
+) -> List<Entry> {
   // Each wire has one entry, in the planner's order.
-  claim if succeeds { are_entries_for(result, wires) }
+  claim if succeeds { are_entries_for(result, old wires) }
 
   // Its outcome comes from a whole answer, however many others were cut off by a crash.
   claim if succeeds {
-    every entry in result { is_measured(entry.wire, entry.outcome) }
+    every entry in result { is_measured(entry) }
+  }
+
+  // Its length is right, and for both meanings of a cell that has two.
+  claim if succeeds {
+    every entry in result {
+      if entry is :cut(cut) { is_right_length(cut.wire, cut.length) }
+    }
   }
 
   claim if succeeds {
     every entry in result {
-      if entry.outcome is :cut(length) {
-        is_right_length(entry.wire, length) and two_meanings.is_right_for_both(entry.wire, length)
-      }
+      if entry is :cut(cut) { two_meanings.is_right_for_both(cut.wire, cut.length) }
     }
   }
 
@@ -61,26 +72,30 @@ pub fn measure_wires(board: Board, wires: [ListedWire], shows_routes: Bool = fal
   on_board = Names(questions.names(board))
 
   // A list of typed routes has no use for the rest of the board.
-  routes =
-    Network(if wires.any(wire => wire.route.is_empty()) { questions.segments(board) } else { [] })
+  has_empty_route = wires.any(wire => wire.route.is_empty())
+  routes = Network(if has_empty_route { questions.segments(board) } else { [] })
 
   var entries = List<Entry>()
-  for at, listed in wires {
+  for at, listed in take wires {
     invariant entries.size == at
-    invariant every done, entry in entries { entry.wire == on_board.resolve_wire(wires[done]) }
-    invariant every entry in entries { is_measured(entry.wire, entry.outcome) }
+    invariant every done, entry in entries {
+      entry.wire() == on_board.resolve_wire((old wires)[done])
+    }
+
+    invariant every entry in entries { is_measured(entry) }
 
     wire = on_board.resolve_wire(listed)
-    survey = questions.survey(board, wire.name, wire.route, wire.from.connector, wire.to.connector)
-    outcome = decide(board, wire, survey, routes)
-    route = if shows_routes { outcomes.route_text(wire, survey, routes) } else { none }
-    entries.push(Entry { wire, outcome, route })
+    outcome = measure_wire(board, wire, routes)
+    prove if outcome is :cut(length, _) { is_right_length(wire, length) }
+    prove if outcome is :cut(length, _) { two_meanings.is_right_for_both(wire, length) }
+    entries.push(Entry(wire, outcome, shows_routes))
   }
 
   entries
 }
 
-fn decide(board: Board, wire: Wire, survey: Survey, routes: Network) -> Outcome {
+fn measure_wire(board: Board, wire: Wire, routes: Network) -> Outcome {
+  survey = questions.survey(board, wire.name, wire.route, wire.from.connector, wire.to.connector)
   if two_meanings.check(board, wire, survey) is some(reason) { return :refused(reason) }
   if not wire.route.is_empty() { return outcomes.decide_typed(wire, survey) }
 

@@ -22,24 +22,30 @@ fn wire(name: Str, route: Str) -> ListedWire {
   }
 }
 
-// Returns each wire's outcome and route.
-fn measured() -> List<(outcomes.Outcome, Text?)> {
+fn outcome_of(entry: Entry) -> Outcome {
+  match entry {
+    :cut(cut) =>
+      :cut(cut.length, (cut.route else panic("routes are shown")).split(' ').map(node => copy node))
+    :refused(refused) => :refused(refused.reason)
+  }
+}
+
+fn measured() -> List<Outcome> {
   found = ListedWire { ..wire("W4", ""), from: end("P1", none), to: end("A", 10) }
 
   // P1-2 has two meanings, which takes a second question.
   asked_twice = ListedWire { ..wire("W5", "A B"), to: end("P1-2", 10) }
 
   harness = [wire("W1", "A B"), wire("W2", "A C"), wire("W3", "C B A"), found, asked_twice]
-  measure_wires(open_board(layout), harness, shows_routes: true)
-    .map(entry => (entry.outcome, entry.route))
+  measure_wires(open_board(layout), harness, shows_routes: true).map(outcome_of)
 }
 
-const uninterrupted: List<(outcomes.Outcome, Text?)> = [
-  (:cut(125), "A B"),
-  (:refused(:no_segment("A", "C")), "A C"),
-  (:cut(325), "C B A"),
-  (:cut(345), "C B A"),
-  (:refused(:two_meanings("P1-2", "P1")), "A B"),
+const uninterrupted: List<Outcome> = [
+  :cut(125, ["A", "B"]),
+  :refused(:no_segment("A", "C")),
+  :cut(325, ["C", "B", "A"]),
+  :cut(345, ["C", "B", "A"]),
+  :refused(:two_meanings("P1-2", "P1")),
 ]
 
 // Says whether each call crashes. Once the list runs out, none does.
@@ -77,7 +83,7 @@ Crashing is Geometry {
 
 // Measures with this many crashes at each question in turn, starting with the load, the names and
 // the segments.
-fn measured_despite(counts: [Int]) -> List<(outcomes.Outcome, Text?)> {
+fn measured_despite(counts: [Int]) -> List<Outcome> {
   sim.allow_panics(counts.sum())
   var crashes = Deque<Bool>()
   for count in counts {

@@ -91,12 +91,13 @@ pub fn Names.resolve_end(self, listed: ListedEnd) -> End {
   End { cell, connector, other_meaning, allowance }
 }
 
-pub fn Names.resolve_wire(self, listed: ListedWire) -> Wire {
+pub fn Names.resolve_wire(self, take listed: ListedWire) -> Wire {
   // Each end comes from its own cell, and the rest of the wire stays as it was typed.
-  claim result.from == @resolve_end(listed.from) and result.to == @resolve_end(listed.to)
-  claim result.name == listed.name and result.gauge == listed.gauge
-  claim result.route == listed.route and result.loops == listed.loops
+  spec typed = old listed
+  claim result.from == @resolve_end(typed.from) and result.to == @resolve_end(typed.to)
+  claim result.name == typed.name and result.gauge == typed.gauge
+  claim result.route == typed.route and result.loops == typed.loops
 
-  ListedWire { name, gauge, route, from, to, loops } = listed
+  ListedWire { name, gauge, route, from, to, loops } = take listed
   Wire { name, gauge, route, from: @resolve_end(from), to: @resolve_end(to), loops }
 }

@@ -8,7 +8,8 @@ import ./right_lengths {
 }
 import ./wires { End, Wire }
 
-pub type Outcome = cut(Millimetres) | refused(Refusal)
+// A wire that's cut has the route that it was measured along, whether typed or found.
+pub type Outcome = cut(length: Millimetres, route: List<Text>) | refused(Refusal)
 
 pub type Refusal =
   // The fault of a cell that's both a name on the board and a pin of another.
@@ -33,22 +34,25 @@ pub fn decide_typed(wire: Wire, survey: Survey) -> Outcome {
 
   // A wire gets a length just when its whole route is on the board and ends at its connectors, and
   // both of those have an allowance.
-  claim (result is :cut(_))
+  claim (result is :cut(_, _))
     == (is_on_board(survey)
       and ends_at_connectors(wire, survey)
       and has_allowances(wire, survey)
       and raw_length(wire, survey) <= longest_cut)
 
   // That length is the smallest multiple of 5 mm at or above the raw length.
-  claim if result is :cut(length) {
+  claim if result is :cut(length, _) {
     length % 5 == 0 and length - 5 < raw_length(wire, survey) <= length
   }
 
+  // The route is never replaced.
+  claim if result is :cut(_, route) { route == wire.route }
+
   // The allowances and loops never eat into the wire that the route itself needs.
-  claim if result is :cut(length) { length >= survey.segments.sum(segment => segment else 0) }
+  claim if result is :cut(length, _) { length >= survey.segments.sum(segment => segment else 0) }
 
   // A wire between two different nodes is never cut as if it stayed in one place.
-  claim if result is :cut(length)
+  claim if result is :cut(length, _)
       and survey.from.node(wire.from.connector) is some(from)
       and survey.to.node(wire.to.connector) is some(to) {
     from == to or length > extras(wire, survey)
@@ -109,13 +113,13 @@ pub fn decide_typed(wire: Wire, survey: Survey) -> Outcome {
     return :refused(:wrong_ends)
   }
 
-  add_up(wire, survey, lengths)
+  add_up(wire, survey, wire.route, lengths)
 }
 
 // Decides about a wire whose route is empty.
 pub fn decide_found(wire: Wire, survey: Survey, routes: Network) -> Outcome {
   require survey.from.is_possible(), survey.to.is_possible()
-  claim if result is :cut(length) { is_found_length(wire, survey, routes.segments, length) }
+  claim if result is :cut(length, _) { is_found_length(wire, survey, routes.segments, length) }
 
   // A label is the first fault, and `from` is named before `to`.
   claim match (survey.from.node(wire.from.connector), survey.to.node(wire.to.connector)) {
@@ -125,7 +129,7 @@ pub fn decide_found(wire: Wire, survey: Survey, routes: Network) -> Outcome {
       :no_route => result == :refused(:no_route)
       :several_routes => result == :refused(:several_routes)
       // Any other fault is the one that typing the route would give. See `found_is_as_typed`.
-      :only(_) => result is :cut(_) | :refused(:no_allowance(_) | :too_long)
+      :only(_) => result is :cut(_, _) | :refused(:no_allowance(_) | :too_long)
     }
   }
 
@@ -139,8 +143,8 @@ pub fn decide_found(wire: Wire, survey: Survey, routes: Network) -> Outcome {
   from = survey.from.node(wire.from.connector)
     else return :refused(:unknown_connector(wire.from.connector))
   to = survey.to.node(wire.to.connector) else return :refused(:unknown_connector(wire.to.connector))
-  match routes.search(from, to) {
-    :only(found) => add_up(wire, survey, found.lengths)
+  match take routes.search(from, to) {
+    :only(found) => add_up(wire, survey, found.nodes, found.lengths)
     :no_route => :refused(:no_route)
     :several_routes => :refused(:several_routes)
   }
@@ -181,19 +185,13 @@ pub proof fn pins_are_ignored(wire: Wire, survey: Survey, routes: Network) {
   }
 }
 
-// The wire's nodes, as they were typed or else found, with a space between them. It's none if the
-// route is empty and can't be found.
-pub fn route_text(wire: Wire, survey: Survey, routes: Network) -> Text? {
-  if not wire.route.is_empty() { return wire.route.join(" ") }
-
-  from = try survey.from.node(wire.from.connector)
-  to = try survey.to.node(wire.to.connector)
-  :only(found) = routes.search(from, to) else return none
-  found.nodes.join(" ")
-}
-
 // Decides about a wire whose route is good, and has segments of these lengths.
-fn add_up(wire: Wire, survey: Survey, take lengths: List<Millimetres>) -> Outcome {
+fn add_up(
+  wire: Wire,
+  survey: Survey,
+  take route: List<Text>,
+  take lengths: List<Millimetres>,
+) -> Outcome {
   require survey.from.is_possible(), survey.to.is_possible()
   spec raw = (old lengths).sum() + extras(wire, survey)
   claim if not has_allowance(wire.from, survey.from) {
@@ -203,13 +201,15 @@ fn add_up(wire: Wire, survey: Survey, take lengths: List<Millimetres>) -> Outcom
   } else if raw > longest_cut {
     result == :refused(:too_long)
   } else {
-    result is :cut(length) and length % 5 == 0 and length - 5 < raw <= length
+    result is :cut(length, _) and length % 5 == 0 and length - 5 < raw <= length
   }
+
+  claim if result is :cut(_, nodes) { nodes == old route }
 
   from = allowance(wire.from, survey.from) else return :refused(:no_allowance(wire.from.connector))
   to = allowance(wire.to, survey.to) else return :refused(:no_allowance(wire.to.connector))
   parts = lengths + [from, to] + wire.loops
-  if cut_length(parts) is some(length) { :cut(length) } else { :refused(:too_long) }
+  if cut_length(parts) is some(length) { :cut(length, route) } else { :refused(:too_long) }
 }
 
 fn allowance(end: End, connector: Connector) -> Millimetres? {

@@ -20,12 +20,12 @@ fn on_known_nodes(segments: List<Int?>) -> Survey {
 }
 
 test "segments, allowances and loops are added, and then rounded up" {
-  expect decide_typed(wire, on_known_nodes([500, 1])) == :cut(705)
-  expect decide_typed(wire, on_known_nodes([500, 2])) == :cut(710)
+  expect decide_typed(wire, on_known_nodes([500, 1])) == :cut(705, wire.route)
+  expect decide_typed(wire, on_known_nodes([500, 2])) == :cut(710, wire.route)
 }
 
 test "a route of one node is a jumper" {
-  expect decide_typed(Wire { ..wire, route: ["A"] }, on_known_nodes([])) == :cut(205)
+  expect decide_typed(Wire { ..wire, route: ["A"] }, on_known_nodes([])) == :cut(205, ["A"])
 }
 
 test "the first pair of nodes that no segment joins is named" {
