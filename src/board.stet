@@ -18,8 +18,6 @@ pub data Connector { is_node: Bool = false, line: ConnectorLine? = none }
 
 pub fn Connector.is_possible(self) -> Bool { @line is not some(line) or line.allowance >= 0 }
 
-pub fn Connector.is_label(self) -> Bool { not @is_node and @line is none }
-
 // The node that the connector with this name sits at, or none for a label.
 pub fn Connector.node(self, name: Str) -> Str? {
   claim (result is none) == (not @is_node and @line is none)

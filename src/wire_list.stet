@@ -43,6 +43,7 @@ fn read_rows(text: Str) -> List<ListedWire> {
 
   var wires = List<ListedWire>(), first_lines = Map<Text, Int>()
   while next_filled_row(edit rows) {
+    reject_hidden_row(rows.line, rows.row)
     if rows.row.size != headings.size {
       fail csv.ParseError { line: rows.line, kind: :wrong_cell_count }
     }
@@ -67,15 +68,17 @@ fn read_rows(text: Str) -> List<ListedWire> {
 // A spreadsheet saves a blank row as a line of commas, which the reader doesn't skip.
 fn next_filled_row(edit rows: csv.Reader) -> Bool {
   while rows.next() {
-    if could_hide_a_row(rows.row) {
-      reason = "{row_commas} or more commas and a line break are in quotes, which could hide a row"
-      fail BadWireList { line: rows.line, reason }
-    }
-
     if not rows.row.all(cell => cell.is_blank()) { return true }
   }
 
   false
+}
+
+fn reject_hidden_row(line: Int, cells: [Text]) {
+  if could_hide_a_row(cells) {
+    reason = "{row_commas} or more commas and a line break are in quotes, which could hide a row"
+    fail BadWireList { line, reason }
+  }
 }
 
 // A ditto mark opens a quoted cell, which takes in all that's typed up to the next one. With more
@@ -97,6 +100,8 @@ fn is_between_dittos(cell: Str) -> Bool {
 
 fn read_headings(edit rows: csv.Reader) -> List<Text> {
   (line, titles) = if next_filled_row(edit rows) { (rows.line, rows.row) } else { (1, []) }
+  reject_hidden_row(line, titles)
+
   headings = titles.map(title => unicode.trim(title).lower_ascii())
   for column in columns {
     match headings.count(heading => heading == column) {
