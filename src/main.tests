@@ -2,7 +2,7 @@
 import unicode
 import server/scenarios { start_command }
 import ./runs/helpers { all_cut, heading, rejection, run, single_spaced, with_refusals }
-import ./runs/model { layout }
+import ./runs/model { model_board }
 
 // The layout is in a file named `board`, and the wire list in one named `wires`.
 pub fn with_files(board: Str, wires: Str, scene: fn()) {
@@ -25,7 +25,7 @@ test "a harness is cut" with scenarios {
     W2       525  S1    J1
 
     """
-  expect run(layout, heading + rows) == all_cut(stdout)
+  expect run(model_board, heading + rows) == all_cut(stdout)
 }
 
 test "refused wires are named, and the rest are still cut" with scenarios {
@@ -45,7 +45,7 @@ test "refused wires are named, and the rest are still cut" with scenarios {
     W3  node X isn't on the board
 
     """
-  expect run(layout, heading + rows) == with_refusals(2, stdout)
+  expect run(model_board, heading + rows) == with_refusals(2, stdout)
 }
 
 // Here the connectors J1, J2 and J3 are nodes.
@@ -800,9 +800,10 @@ fn spaced(text: Str, space: Char) -> Text {
 test "the kind of space in either file makes no difference" with scenarios {
   space = each(spaces.char_list())
   rows = "W1,20,A B C,J1,25,J2,30,100 + 50\n,,,,,,,\nW2,20,B A,S1,0,J1,25,\nW3,20,A X,J1,0,J2,0,\n"
-  plain = run(layout, heading + rows)
+  plain = run(model_board, heading + rows)
   expect plain.stderr == "cutlist: refused 1 wire\n"
-  expect run(spaced("# A comment.\n\n" + layout, space), spaced(heading + rows, space)) == plain
+  expect run(spaced("# A comment.\n\n" + model_board, space), spaced(heading + rows, space))
+    == plain
 }
 
 test "a mistake in either file leaves no list" with scenarios {
@@ -811,9 +812,9 @@ test "a mistake in either file leaves no list" with scenarios {
     W2,,A B,J1,0,S1,0,
 
     """
-  expect run(layout, heading + rows) == rejection("wires: line 3: gauge is empty")
-  expect run(layout, heading + rows, "board lost") == rejection("lost: no such file or folder")
-  expect run(layout, heading + rows, "lost wires") == rejection("lost: no such file or folder")
+  expect run(model_board, heading + rows) == rejection("wires: line 3: gauge is empty")
+  expect run(model_board, heading + rows, "board lost") == rejection("lost: no such file or folder")
+  expect run(model_board, heading + rows, "lost wires") == rejection("lost: no such file or folder")
 }
 
 const hidden_row = "7 or more commas and a line break are in quotes, which could hide a row"
@@ -868,12 +869,12 @@ test "a mistake in a connector's line leaves no list" with scenarios {
 }
 
 test "the layout is checked even if there are no wires" with scenarios {
-  expect run(layout, heading) == all_cut("")
+  expect run(model_board, heading) == all_cut("")
   expect run("segment A B", heading) == rejection("board: line 1: node A isn't on the board")
 }
 
 test "a list that can't be printed is a failure" with scenarios {
-  with_files(layout, heading + "W1,20,A B,J1,0,S1,0,\n", () => {
+  with_files(model_board, heading + "W1,20,A B,J1,0,S1,0,\n", () => {
     process = start_command("board wires")
     process.close_output()
     expect process.wait_for_exit(1m) == 3
@@ -881,6 +882,6 @@ test "a list that can't be printed is a failure" with scenarios {
 }
 
 test "a command line without both files is rejected" with scenarios {
-  expect run(layout, heading, "board")
+  expect run(model_board, heading, "board")
     == rejection("too few arguments for LAYOUT WIRES: expected 2 (see --help)")
 }

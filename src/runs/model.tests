@@ -2,8 +2,13 @@
 import server/scenarios { CommandResult }
 import ./helpers { heading, run, single_spaced }
 
-// A-B is 500 mm, B-C is 201 mm and B-D is 2 mm. D, E and F make a ring, and no segment reaches G.
-pub const layout = """
+// The board.
+
+// X and Y aren't on the board.
+type Node = a | b | c | d | e | f | g | x | y
+
+// D, E and F make a ring, and no segment reaches G.
+const nodes_and_segments = """
   node A 0 0
   node B 300 400
   node C 300 601
@@ -17,20 +22,55 @@ pub const layout = """
   segment D E
   segment E F
   segment F D
-  connector A A 21
-  connector P C 32
-  connector Q C 0
-  connector X-1 C 32
-  connector A-1 C 32
-  connector P-1 C 32
-  connector P-2 C 0
-  connector B-1 B 5
-  connector A-1-1 A 21
-  connector P-2-1 C 0
+
   """
 
-// X and Y aren't on the board.
-type Node = a | b | c | d | e | f | g | x | y
+table model_segment(start: Node, end: Node) -> Int? {
+  :a       | :b       => 500
+  :b       | :a       => 500
+  :b       | :c       => 201
+  :c       | :b       => 201
+  :b       | :d       => 2
+  :d       | :b       => 2
+  :d       | :e or :f => 100
+  :e or :f | :d       => 100
+  :e       | :f       => 142
+  :f       | :e       => 142
+  _        | _        => none
+}
+
+fn label(node: Node) -> Text { node.name.upper_ascii() }
+
+// A label has no node, and only a connector with a line has an allowance.
+data ModelConnector { name: Text, node: Node? = none, allowance: Int? = none }
+
+// Every name on the board. The layout's `connector` lines are written from this.
+const board_connectors: List<ModelConnector> = [
+  ModelConnector { name: "A", node: :a, allowance: 21 },
+  ModelConnector { name: "B", node: :b },
+  ModelConnector { name: "C", node: :c },
+  ModelConnector { name: "D", node: :d },
+  ModelConnector { name: "E", node: :e },
+  ModelConnector { name: "F", node: :f },
+  ModelConnector { name: "G", node: :g },
+  ModelConnector { name: "P", node: :c, allowance: 32 },
+  ModelConnector { name: "Q", node: :c, allowance: 0 },
+  ModelConnector { name: "X-1", node: :c, allowance: 32 },
+  ModelConnector { name: "A-1", node: :c, allowance: 32 },
+  ModelConnector { name: "P-1", node: :c, allowance: 32 },
+  ModelConnector { name: "P-2", node: :c, allowance: 0 },
+  ModelConnector { name: "B-1", node: :b, allowance: 5 },
+  ModelConnector { name: "A-1-1", node: :a, allowance: 21 },
+  ModelConnector { name: "P-2-1", node: :c, allowance: 0 },
+]
+
+fn line_for(connector: ModelConnector) -> Text? {
+  "connector {connector.name} {label(try connector.node)} {try connector.allowance}"
+}
+
+pub const model_board = nodes_and_segments + board_connectors.filter_map(line_for).join("\n")
+
+// The wires that a planner might list.
 
 // A jump may go anywhere. Few routes of jumps alone are on the board, so `follow` takes a segment.
 type Step = follow(u8) | jump(Node)
@@ -42,20 +82,8 @@ table Gauge | label: Str {
   lower     | "20 awg"
 }
 
-// Each connector's name, and what the layout says of it. X and Y are only labels.
-table Name | node: Node? | allowance: Int? {
-  a        | :a          | 21
-  b        | :b          | none
-  c        | :c          | none
-  d        | :d          | none
-  e        | :e          | none
-  f        | :f          | none
-  g        | :g          | none
-  p        | :c          | 32
-  q        | :c          | 0
-  x        | none        | none
-  y        | none        | none
-}
+// What a cell begins with, before any pin. X and Y are only labels.
+type Name = a | b | c | d | e | f | g | p | q | x | y
 
 // Few routes end at a node that's drawn by itself, so a connector may take its name from an end.
 type Connector = first_node | last_node | named(Name)
@@ -73,54 +101,6 @@ table Pin | suffix: Str {
   two_one | "-2 -1"
 }
 
-data ModelConnector { name: Text, node: Node? = none, allowance: Int? = none }
-
-const hyphenated: List<ModelConnector> = [
-  ModelConnector { name: "X-1", node: :c, allowance: 32 },
-  ModelConnector { name: "A-1", node: :c, allowance: 32 },
-  ModelConnector { name: "P-1", node: :c, allowance: 32 },
-  ModelConnector { name: "P-2", node: :c, allowance: 0 },
-  ModelConnector { name: "B-1", node: :b, allowance: 5 },
-  ModelConnector { name: "A-1-1", node: :a, allowance: 21 },
-  ModelConnector { name: "P-2-1", node: :c, allowance: 0 },
-]
-
-fn parts_of(text: Str) -> List<Text> { text.split('-').map(part => copy part.trim()) }
-
-// The names in the layout that fit a cell, longest first.
-fn model_fits(cell: Str) -> List<ModelConnector> {
-  plain = Name.all.map(name => {
-    ModelConnector { name: name.label(), node: name.node, allowance: name.allowance }
-  })
-
-  parts = parts_of(cell)
-  (plain.filter(connector => connector.node is not none) + hyphenated)
-    .filter(
-      connector => parts.first_items(connector.name.count("-") + 1).join("-") == connector.name
-    )
-    .sorted_by(connector => -connector.name.size)
-}
-
-fn model_connector(cell: Str) -> ModelConnector {
-  if model_fits(cell).first() is some(longest) { return longest }
-
-  (before, pin) = cell.cut_last('-')
-  ModelConnector { name: if pin is none or pin == "" { cell } else { before.trim() } }
-}
-
-fn model_two_meanings(cell: Str, typed: u8?) -> Text? {
-  [longest, next, ..] = model_fits(cell) else return none
-  if parts_of(longest.name) != parts_of(cell) { return none }
-
-  both_have_lines = longest.allowance is not none and next.allowance is not none
-  if longest.node != next.node
-      or (typed is none and both_have_lines and longest.allowance != next.allowance) {
-    return "{longest.name} is both a name on the board and a pin of {next.name}"
-  }
-
-  none
-}
-
 data Planned {
   gauge: Gauge,
   start: Node,
@@ -132,22 +112,6 @@ data Planned {
   is_left_empty: Bool = false,
   pins: (Pin, Pin) = (:no_pin, :no_pin),
 }
-
-table model_segment(start: Node, end: Node) -> Int? {
-  :a       | :b       => 500
-  :b       | :a       => 500
-  :b       | :c       => 201
-  :c       | :b       => 201
-  :b       | :d       => 2
-  :d       | :b       => 2
-  :d       | :e or :f => 100
-  :e or :f | :d       => 100
-  :e       | :f       => 142
-  :f       | :e       => 142
-  _        | _        => none
-}
-
-fn label(node: Node) -> Text { node.name.upper_ascii() }
 
 fn route_of(wire: Planned) -> List<Node> {
   var route: List<Node> = [wire.start], at = wire.start
@@ -181,6 +145,50 @@ fn cells_of(wire: Planned) -> (Text, Text) {
   from = name_of(wire.connectors.0, route)
   to = name_of(wire.connectors.1, route)
   (from.label() + wire.pins.0.suffix, to.label() + wire.pins.1.suffix)
+}
+
+fn cell_for(allowance: u8?) -> Text { allowance.map(length => "{length}") else "" }
+
+fn row_for(number: Int, wire: Planned) -> Text {
+  route = if wire.is_left_empty { "" } else { route_of(wire).map(label).join(" ") }
+  loops = wire.loops.map(extra => "{extra}").join("+")
+  (from, to) = cells_of(wire)
+  ends = "{from},{cell_for(wire.allowances.0)},{to},{cell_for(wire.allowances.1)}"
+  "W{number},{wire.gauge.label},{route},{ends},{loops}\n"
+}
+
+// The rules.
+
+fn parts_of(text: Str) -> List<Text> { text.split('-').map(part => copy part.trim()) }
+
+// The names in the layout that fit a cell, longest first.
+fn model_fits(cell: Str) -> List<ModelConnector> {
+  parts = parts_of(cell)
+  board_connectors
+    .filter(
+      connector => parts.first_items(connector.name.count("-") + 1).join("-") == connector.name
+    )
+    .sorted_by(connector => -connector.name.size)
+}
+
+fn model_connector(cell: Str) -> ModelConnector {
+  if model_fits(cell).first() is some(longest) { return longest }
+
+  (before, pin) = cell.cut_last('-')
+  ModelConnector { name: if pin is none or pin == "" { cell } else { before.trim() } }
+}
+
+fn model_two_meanings(cell: Str, typed: u8?) -> Text? {
+  [longest, next, ..] = model_fits(cell) else return none
+  if parts_of(longest.name) != parts_of(cell) { return none }
+
+  both_have_lines = longest.allowance is not none and next.allowance is not none
+  if longest.node != next.node
+      or (typed is none and both_have_lines and longest.allowance != next.allowance) {
+    return "{longest.name} is both a name on the board and a pin of {next.name}"
+  }
+
+  none
 }
 
 fn connectors_of(wire: Planned) -> (ModelConnector, ModelConnector) {
@@ -291,22 +299,14 @@ fn model_run(planned: [Planned], shows_routes: Bool) -> CommandResult {
   CommandResult { exit_code: 1, stdout: sections.join("\n"), stderr }
 }
 
-fn cell_for(allowance: u8?) -> Text { allowance.map(length => "{length}") else "" }
-
-fn row_for(number: Int, wire: Planned) -> Text {
-  route = if wire.is_left_empty { "" } else { route_of(wire).map(label).join(" ") }
-  loops = wire.loops.map(extra => "{extra}").join("+")
-  (from, to) = cells_of(wire)
-  ends = "{from},{cell_for(wire.allowances.0)},{to},{cell_for(wire.allowances.1)}"
-  "W{number},{wire.gauge.label},{route},{ends},{loops}\n"
-}
+// The comparison.
 
 fn expect_model_list(planned: [Planned]) {
   var rows = ""
   for number, wire in planned { rows.add(row_for(number, wire)) }
 
   for (arguments, shows_routes) in [("board wires", false), ("board wires --routes", true)] {
-    ended = run(layout, heading + rows, arguments)
+    ended = run(model_board, heading + rows, arguments)
     expect CommandResult { ..ended, stdout: single_spaced(ended.stdout) }
       == model_run(planned, shows_routes)
   }
