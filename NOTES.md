@@ -28,8 +28,9 @@
 - Any of Unicode's spaces counts as a space, such as a no-break one.
 - Neither file need end with a line break, so one that's cut off, and still has no mistake, is read
   as it stands.
-- Only the first mistake is reported. In a layout, that's the first one in a line's own form or in a
-  node, or else the first segment or connector that doesn't fit the board.
+- Only the first mistake is reported, and the wire list is checked before the layout. In a layout,
+  that's the first one in a line's own form or in a node, or else the first segment or connector
+  that doesn't fit the board.
 
 ### The layout
 - A segment's length is the straight distance between its nodes, rounded up to a whole millimetre.

@@ -15,11 +15,8 @@ pub const example_board = """
 // Two connectors have lines, and one of those isn't named after its node.
 pub const pin_board = example_board + "connector J1 J1 25\nconnector P2 J2 32\n"
 
-// Each node has a connector with a line. The layout has 11 lines.
-pub const placed_board = example_board + """
-  connector J1 J1 25
-  connector P2 J2 32
-  connector P3 J3 40
-  connector S1 B1 0
+// The node at each end of the harness has a connector with a line.
+pub const harness_board = pin_board + "connector P3 J3 40\n"
 
-  """
+// So does the branch point. The layout has 11 lines.
+pub const placed_board = harness_board + "connector S1 B1 0\n"

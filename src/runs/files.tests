@@ -1,7 +1,7 @@
 // How the two files are read, and the mistakes in them that leave no list.
 import server/scenarios
-import ./boards { example_board, pin_board, placed_board }
-import ./helpers { all_cut, heading, rejection, run }
+import ./boards { example_board, harness_board, pin_board, placed_board }
+import ./helpers { all_cut, heading, rejection, run, with_refusals }
 import ./model { model_board }
 
 // Unicode's white space, apart from the two characters that end a line.
@@ -20,6 +20,35 @@ test "the kind of space in either file makes no difference" with scenarios {
   expect plain.stderr == "cutlist: refused 1 wire\n"
   expect run(spaced("# A comment.\n\n" + model_board, space), spaced(heading + rows, space))
     == plain
+}
+
+test "a spreadsheet's export is cut, with its own order of columns and its blank rows"
+    with scenarios {
+  text = "\u{feff},,,,,,,,\r\n"
+    + "Loops, Wire,Colour,GAUGE,Route,From,From_Allowance,To,To_Allowance\r\n"
+    + ",W1,red,22,J1 J2,J1,,P2,\r\n"
+    + "100 + 50, W2 ,blue,20 AWG,,J1-1,,P2-A,\r\n"
+    + ",,,,,,,,\r\n"
+    + ",W3,,20\u{a0},J1\u{a0}B1 J3,J1, ,P3,\r\n"
+    + ",W4,red,22, ,P2,,P3,"
+  stdout = """
+    Gauge 20 AWG: 1 wire
+    Wire  Cut mm  From  To
+    W2      1660  J1-1  P2-A
+
+    Gauge 20: 1 wire
+    Wire  Cut mm  From  To
+    W3      1070  J1    P3
+
+    Gauge 22: 1 wire
+    Wire  Cut mm  From  To
+    W4      1330  P2    P3
+
+    Refused: 1 wire
+    W1  no segment joins J1 and J2
+
+    """
+  expect run(harness_board, text) == with_refusals(1, stdout)
 }
 
 test "other commas, line breaks and untitled columns are still read" with scenarios {
@@ -49,6 +78,24 @@ test "a mistake in either file leaves no list" with scenarios {
   expect run(model_board, heading + rows, "lost wires") == rejection("lost: no such file or folder")
 }
 
+test "only the first mistake in a wire list is reported, and blank lines are counted"
+    with scenarios {
+  rows = "W1,20,,J1,,P2,,\n\nW1,22,,J1,,P3,,\nW2,,,J1,,P2,,\n"
+  expect run(harness_board, heading + rows)
+    == rejection("wires: line 4: wire W1 is already on line 2")
+}
+
+test "a mistake in a layout line's own form comes before a segment that doesn't fit"
+    with scenarios {
+  expect run("segment J1 B9\nnode J1 0 0\nnode B1 600.5 0\n", heading)
+    == rejection("board: line 3: a coordinate must be whole millimetres, of at most 18 digits")
+}
+
+test "a mistake in the wire list comes before one in the layout" with scenarios {
+  expect run("peg J1 0 0\n", heading + "W1,20,,J1,,P2,,1 200\n")
+    == rejection("wires: line 2: loops must be whole millimetres, such as 100 or 100+50")
+}
+
 const hidden_row = "7 or more commas and a line break are in quotes, which could hide a row"
 
 test "ditto marks that would hide a wire leave no list" with scenarios {
@@ -68,6 +115,16 @@ test "ditto marks that would hide a wire leave no list" with scenarios {
     """
   expect run(pin_board, notes) == rejection("wires: line 3: {hidden_row}")
   expect run(pin_board, heading + gauges) == rejection("wires: line 4: {hidden_row}")
+}
+
+test "several pairs of ditto marks that would hide a wire leave no list" with scenarios {
+  rows = """
+    W1,20,,J1,,P2,,
+    W2,",",",,P2,,
+    W3,20,",J1,,P2,,
+
+    """
+  expect run(harness_board, heading + rows) == rejection("wires: line 3: {hidden_row}")
 }
 
 test "a comma that spills a loop past the last heading leaves no list" with scenarios {

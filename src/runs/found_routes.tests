@@ -1,6 +1,6 @@
 // Worked examples of empty routes, and of what --routes shows.
 import server/scenarios
-import ./boards { example_board, placed_board }
+import ./boards { example_board, harness_board, placed_board }
 import ./helpers { all_cut, heading, run, with_refusals }
 
 test "an empty route is found on the board" with scenarios {
@@ -149,4 +149,34 @@ test "--routes shows the routes that touch a ring, and none for a refused wire" 
 
     """
   expect run(board, heading + rows, "--routes board wires") == with_refusals(2, stdout)
+}
+
+test "each segment is rounded up, as often as a typed or a found route follows it" with scenarios {
+  board = """
+    # Each segment is 141.4 mm, which counts as 142.
+    segment A B
+    segment C B
+    node A -100 -100
+    node B 0 0
+    node C 100 -100
+    """
+  rows = """
+    W1,20,A B C,A,1,C,0,
+    W2,20,,C,2,A,0,
+    W3,20,A B A B C,A,0,C,0,
+
+    """
+  stdout = """
+    Gauge 20: 3 wires
+    Wire  Cut mm  From  To  Route
+    W1       285  A     C   A B C
+    W2       290  C     A   C B A
+    W3       570  A     C   A B A B C
+
+    """
+  expect run(board, heading + rows, "board wires --routes") == all_cut(stdout)
+}
+
+test "--routes prints nothing if there are no wires" with scenarios {
+  expect run(harness_board, heading, "--routes board wires") == all_cut("")
 }

@@ -1,6 +1,6 @@
 // Worked examples of cells that are both a name on the board and a pin of another.
 import server/scenarios
-import ./boards { pin_board }
+import ./boards { harness_board, pin_board }
 import ./helpers { heading, run, with_refusals }
 
 test "a cell that could mean two connectors is only cut if it makes no difference" with scenarios {
@@ -93,4 +93,39 @@ test "a cell that means two allowances is only refused if the wire needs one" wi
 
     """
   expect run(board, heading + rows) == with_refusals(2, stdout)
+}
+
+test "two meanings outrank a label or a length, and a whole name takes only its own allowance"
+    with scenarios {
+  board = harness_board + """
+    connector J1-A J2 40
+    connector J1-A-1 J2 40
+    node K-1 600 -250
+    segment B1 K-1
+    connector K K-1 12
+
+    """
+  rows = """
+    W1,20,,J1-A-1,,P3,,
+    W2,20,,J1,,K-1,,
+    W3,20,,J1,,K-1,18,
+    W4,20,,J1,,K-2,,
+    W5,20,,S9,,J1-A,,
+    W6,22,J1 B1 J2,J1,9223372036854775807,J1-A,,
+
+    """
+  stdout = """
+    Gauge 20: 3 wires
+    Wire  Cut mm  From    To   Route
+    W1      1335  J1-A-1  P3   J2 B1 J3
+    W3       895  J1      K-1  J1 B1 K-1
+    W4       890  J1      K-2  J1 B1 K-1
+
+    Refused: 3 wires
+    W2  connector K-1 has no allowance
+    W5  J1-A is both a name on the board and a pin of J1
+    W6  J1-A is both a name on the board and a pin of J1
+
+    """
+  expect run(board, heading + rows, "--routes board wires") == with_refusals(3, stdout)
 }
