@@ -5,6 +5,7 @@ Each process reads its fate from a named pipe as it starts, so no case depends o
 """
 
 import os
+import unittest
 
 from altered_build import CUT_LIST, FOUND_LIST, AlteredBuild
 
@@ -61,38 +62,40 @@ def expect_no_list(fates, exit_code, message):
     assert (code, printed) == (exit_code, "") and message in log, (fates, code, printed, log)
 
 
-expect_same_list(SURVIVES)
+class Deaths(unittest.TestCase):
+    def test_a_process_that_survives_gives_the_list(self):
+        expect_same_list(SURVIVES)
 
-# The first process can't be replaced until it has been handed the layout.
-expect_no_list(STARTING, 2, "can't start: its process was killed by signal 9")
-expect_no_list(HANDED_LAYOUT, 101, "Board.open failed: the library's process ended")
+    def test_the_first_process_is_not_replaced_until_it_has_been_handed_the_layout(self):
+        expect_no_list(STARTING, 2, "can't start: its process was killed by signal 9")
+        expect_no_list(HANDED_LAYOUT, 101, "Board.open failed: the library's process ended")
 
-# From then on any process may die, at any point, and so may the one that replaces it.
-for first in [LOADING, NAMING, MEASURING]:
-    expect_same_list(first + SURVIVES)
-    for second in [STARTING, HANDED_LAYOUT, LOADING, MEASURING, FINDING_CONNECTOR]:
-        expect_same_list(first + second + SURVIVES)
-expect_same_list(FINDING_CONNECTOR + SURVIVES)
-expect_same_list(FINDING_CONNECTOR + LOADING + SURVIVES)
-expect_same_list(CLOSING)
+    def test_after_that_a_process_may_die_at_any_point_and_so_may_its_replacement(self):
+        for first in [LOADING, NAMING, MEASURING]:
+            expect_same_list(first + SURVIVES)
+            for second in [STARTING, HANDED_LAYOUT, LOADING, MEASURING, FINDING_CONNECTOR]:
+                expect_same_list(first + second + SURVIVES)
+        expect_same_list(FINDING_CONNECTOR + SURVIVES)
+        expect_same_list(FINDING_CONNECTOR + LOADING + SURVIVES)
+        expect_same_list(CLOSING)
 
-# Routes are still found, whether it dies before the segments are listed, partway through or after.
-for first in [LOADING, MEASURING, FINDING_CONNECTOR]:
-    expect_same_list(first + SURVIVES, finds_routes=True)
-    for second in [STARTING, HANDED_LAYOUT, LOADING, FINDING_CONNECTOR]:
-        expect_same_list(first + second + SURVIVES, finds_routes=True)
+    def test_routes_are_found_whether_it_dies_before_during_or_after_listing_the_segments(self):
+        for first in [LOADING, MEASURING, FINDING_CONNECTOR]:
+            expect_same_list(first + SURVIVES, finds_routes=True)
+            for second in [STARTING, HANDED_LAYOUT, LOADING, FINDING_CONNECTOR]:
+                expect_same_list(first + second + SURVIVES, finds_routes=True)
 
-# It doesn't matter how it dies, even if it claims to have succeeded.
-for death in ["os._exit(0)", "os._exit(1)", "os.abort()"]:
-    expect_same_list(MEASURING + SURVIVES, death)
+    def test_it_may_die_in_any_way_even_claiming_to_have_succeeded(self):
+        for death in ["os._exit(0)", "os._exit(1)", "os.abort()"]:
+            expect_same_list(MEASURING + SURVIVES, death)
 
-# A replacement that dies before it can answer uses up one of the ten tries.
-for fate in [STARTING, HANDED_LAYOUT, LOADING]:
-    expect_same_list(MEASURING + fate * 8 + SURVIVES)
-    expect_no_list(MEASURING + fate * 9, 3, "failed 10 times in a row while measuring wire W3\n")
+    def test_a_replacement_that_dies_before_it_can_answer_uses_up_one_of_the_ten_tries(self):
+        for fate in [STARTING, HANDED_LAYOUT, LOADING]:
+            expect_same_list(MEASURING + fate * 8 + SURVIVES)
+            expect_no_list(MEASURING + fate * 9, 3, "failed 10 times in a row while measuring wire W3\n")
 
-# An exception leaves the process alive. Half a board must not be kept, or its wires would be refused.
-code, printed, log = build.run("""
+
+FAIL_WHILE_LOADING = """
 real_add = formgeom.Formboard.add_segment
 
 def fail_once(board, start, end):
@@ -102,11 +105,9 @@ def fail_once(board, start, end):
     real_add(board, start, end)
 
 formgeom.Formboard.add_segment = fail_once
-""")
-assert (code, printed) == (1, CUT_LIST) and "Board.load failed: MemoryError" in log, (code, printed, log)
+"""
 
-# Nor must a board that an exception left damaged while a wire was being measured.
-code, printed, log = build.run("""
+DAMAGE_WHILE_MEASURING = """
 real_length = formgeom.Formboard.segment_length
 
 def fail_once(board, start, end):
@@ -115,16 +116,16 @@ def fail_once(board, start, end):
     raise MemoryError
 
 formgeom.Formboard.segment_length = fail_once
-""")
-assert (code, printed) == (1, CUT_LIST) and "Board.survey failed: MemoryError" in log, (code, printed, log)
+"""
 
-# Whichever call into the board raises, and whatever it raises, that board is never asked again.
-FAIL_ONCE = """
+# Logs each call into the board, and has the one with this number raise. If that's None, none does.
+FAIL_AT_CALL = """
 import itertools
 calls = itertools.count()
 
 def failing(method):
     def call(board, *arguments):
+        print("called the board", flush=True)
         if hasattr(board, "is_damaged"):
             print("asked a damaged board")
         if next(calls) == {at}:
@@ -138,12 +139,37 @@ for name, method in list(vars(formgeom.Formboard).items()):
         setattr(formgeom.Formboard, name, failing(method))
 """
 
-# A run adds 4 nodes, 2 segments and 3 connectors, and lists the names. With typed routes, it then asks
-# about 13 nodes, 7 segments and, twice each, 12 connectors and W6's 2 other meanings. With empty ones,
-# it lists the segments, measures 2, and asks twice about each of 8 connectors.
-for finds_routes, call_count, expected in [(False, 58, CUT_LIST), (True, 29, FOUND_LIST)]:
-    for at in range(call_count):
-        for exception in ["RuntimeError", "SystemExit"]:
-            code, printed, log = build.run(FAIL_ONCE.format(at=at, exception=exception), finds_routes)
-            assert (code, printed) == (1, expected), (at, exception, code, printed, log)
-            assert f"{exception}: on cue" in log and "damaged board" not in log, (at, exception, log)
+
+def count_calls(finds_routes):
+    """Returns how many calls into the board a run makes if none of them raises."""
+    _, _, log = build.run(FAIL_AT_CALL.format(at=None, exception="RuntimeError"), finds_routes)
+    count = log.count("called the board")
+
+    # A count that's too low would skip calls, so there must be none after these to raise.
+    _, _, log = build.run(FAIL_AT_CALL.format(at=count, exception="RuntimeError"), finds_routes)
+    assert count > 0 and "on cue" not in log, (count, log)
+    return count
+
+
+class Exceptions(unittest.TestCase):
+    """An exception leaves the process alive, with a board that can't be trusted."""
+
+    def test_half_a_board_is_not_kept(self):
+        code, printed, log = build.run(FAIL_WHILE_LOADING)
+        assert (code, printed) == (1, CUT_LIST) and "Board.load failed: MemoryError" in log, (code, printed, log)
+
+    def test_a_board_that_was_damaged_while_measuring_is_not_kept(self):
+        code, printed, log = build.run(DAMAGE_WHILE_MEASURING)
+        assert (code, printed) == (1, CUT_LIST) and "Board.survey failed: MemoryError" in log, (code, printed, log)
+
+    def test_whichever_call_raises_that_board_is_never_asked_again(self):
+        for finds_routes, expected in [(False, CUT_LIST), (True, FOUND_LIST)]:
+            for at in range(count_calls(finds_routes)):
+                for exception in ["RuntimeError", "SystemExit"]:
+                    code, printed, log = build.run(FAIL_AT_CALL.format(at=at, exception=exception), finds_routes)
+                    assert (code, printed) == (1, expected), (at, exception, code, printed, log)
+                    assert f"{exception}: on cue" in log and "damaged board" not in log, (at, exception, log)
+
+
+if __name__ == "__main__":
+    unittest.main()
