@@ -7,3 +7,7 @@ node J3 800 350
 segment J1 B1
 segment B1 J2
 segment B1 J3
+
+connector J1 J1 25
+connector P2 J2 32
+connector P3 J3 40
