@@ -5,7 +5,7 @@ import ./board { Board, Connector, Geometry, Survey }
 import ./network { Network }
 import ./outcomes { Refusal }
 import ./questions
-import ./right_lengths { extras, has_allowances, is_found_length, is_length_for, asks_about }
+import ./right_lengths { asks_about, extras, has_allowances, is_found_length, is_length_for }
 import ./wires { End, Wire }
 
 // Returns the wire's refusal if a cell's two meanings disagree. It only asks the module about the
